@@ -1,0 +1,61 @@
+// The conditions that choose an extract's rows, such as `rt_ms < 500`.
+import decimal { Unbounded }
+import ./schema { Column, Schema, operator_characters }
+
+pub table Operator | symbol: Str {
+  equal            | "="
+  unequal          | "!="
+  below            | "<"
+  at_most          | "<="
+  above            | ">"
+  at_least         | ">="
+}
+
+pub data Condition { column: Column, operator: Operator, value: Text }
+
+pub type FilterError = malformed(Text) | not_a_number(Text)
+
+pub FilterError is Shown {
+  fn text(self) -> Text {
+    match self {
+      :malformed(text) => "\"{text}\" isn't a column, one of = != < <= > >=, and a value"
+      :not_a_number(text) => "\"{text}\" has to compare with a number"
+    }
+  }
+}
+
+pub fn Condition.parse(text: Str, schema: Schema) -> Condition {
+  start = text.find_in(operator_characters) else fail FilterError.malformed(text)
+  end = text.skip(start, operator_characters)
+  operator = Operator.all.first_where(each => each.symbol == text[start..end])
+    else fail FilterError.malformed(text)
+
+  value = text[end..].trim()
+  if operator is not :equal | :unequal and Unbounded.read(value) is none {
+    fail FilterError.not_a_number(text)
+  }
+
+  Condition { column: schema.column_named(text[..start].trim()), operator, value }
+}
+
+// Spaces set the value apart, since it may begin with one of an operator's characters.
+pub fn Condition.describe(self, schema: Schema) -> Text {
+  "{schema.name_of(@column)} {@operator.symbol} {@value}"
+}
+
+// `=` and `!=` compare text. The others compare exact numbers, and accept no other cell. Saved
+// citations depend on these answers, so they can never change.
+pub fn Condition.accepts(self, cell: Str) -> Bool {
+  match @operator {
+    :equal => cell == @value
+    :unequal => cell != @value
+    :below => compare_numbers(cell, @value) is some(-1)
+    :at_most => compare_numbers(cell, @value) is some(-1 | 0)
+    :above => compare_numbers(cell, @value) is some(1)
+    :at_least => compare_numbers(cell, @value) is some(0 | 1)
+  }
+}
+
+fn compare_numbers(a: Str, b: Str) -> Int? {
+  (try Unbounded.read(a)).compare(try Unbounded.read(b))
+}

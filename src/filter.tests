@@ -1,0 +1,35 @@
+import ./schema { ColumnError }
+
+fn trials() -> Schema { Schema { key: ["who"], fields: ["rt"] } }
+
+fn accepts(condition: Str, cell: Str) -> Bool { Condition.parse(condition, trials()).accepts(cell) }
+
+test "whole numbers compare as integers do" (cell: i8, limit: i8) {
+  expect accepts("rt<{limit}", "{cell}") == (cell < limit)
+  expect accepts("rt<={limit}", "{cell}") == (cell <= limit)
+  expect accepts("rt>{limit}", "{cell}") == (cell > limit)
+  expect accepts("rt>={limit}", "{cell}") == (cell >= limit)
+  expect accepts("rt={limit}", "{cell}") == (cell == limit)
+  expect accepts("rt!={limit}", "{cell}") == (cell != limit)
+}
+
+test "numbers compare exactly, however they're written" {
+  expect accepts("rt <= 0.5", each("0.50", ".5", "5e-1", "1e-04", "-3"))
+  expect accepts("rt > 9007199254740992", "9007199254740993")
+  expect not accepts("rt = 0.5", "0.50")
+}
+
+test "a cell that isn't a number is neither above nor below one" {
+  expect not accepts("rt {each("<", "<=", ">", ">=")} 5", each("", "NA", "NaN", "Inf", "4 ms"))
+}
+
+test "a value may be empty, or look like an operator" {
+  expect accepts("rt=", "")
+  expect accepts("rt = <5", "<5")
+}
+
+test "a mistyped condition is refused" {
+  expect accepts(each("rt", "rt==5", "rt=>5", "rt!5"), "") fails FilterError.malformed(_)
+  expect accepts("rt<fast", "") fails FilterError.not_a_number(_)
+  expect accepts("age<5", "") fails ColumnError.unknown("age")
+}
