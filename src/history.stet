@@ -1,4 +1,5 @@
 // A row's versions, and what a query sees of them.
+import bytes { Bytes }
 import ./filter { Condition }
 import ./schema { Column, Key }
 
@@ -15,6 +16,8 @@ pub data Version { since: Commit, until: Commit?, fields: List<Text?> }
 
 // Some versions of one row, oldest first.
 pub data History { key: Key, versions: List<Version> }
+
+pub History is Bytes { is_saved = true }
 
 pub fn Version.is_alive_at(self, commit: Commit) -> Bool {
   claim result == (@since <= commit and not (@until is some(end) and end <= commit))
@@ -43,6 +46,9 @@ pub fn History.row(self, query: Query) -> List<Str?>? {
   version = try @versions.first_where(each => query.sees(@key, each))
   query.columns.map(column => version.cell(@key, column))
 }
+
+// Returns none if the row has been deleted.
+pub fn History.current(self) -> read Version? { @versions.last_where(each => each.until is none) }
 
 // Ends the current version at `commit`, and adds what that commit wrote, which is nothing if it
 // deleted the row.
