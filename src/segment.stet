@@ -22,6 +22,10 @@ pub Damaged is Shown {
 
 pub fn Segment.file_name(self) -> Text { "{@number.zero_pad(6)}.segment" }
 
+pub fn is_file_name(name: Str) -> Bool {
+  name.strip_suffix(".segment") is some(number) and number.to_u64() is not none
+}
+
 pub fn Segment.size(self) -> Size {
   if @blocks.last() is some(last) { last.offset + last.size } else { 0 }
 }

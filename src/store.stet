@@ -1,0 +1,101 @@
+// A store is a folder with some segments, and a manifest that lists them. A change writes any new
+// segment first, and takes effect at the moment when the manifest is replaced.
+import bytes { Bytes }
+import crc
+import file_trees
+import io
+import ./history { Commit }
+import ./schema { Schema }
+import ./segment { Damaged, Segment }
+
+const manifest_name = "manifest"
+
+pub data Manifest {
+  schema: Schema,
+  head: Commit = 0,              // the latest commit
+  segments: List<Segment> = [],  // oldest first
+  next_segment: Size = 1,
+}
+
+Manifest is Bytes { is_saved = true }
+
+// A request that can't be granted. The store is as it was.
+pub data Refused { reason: Text }
+
+pub Refused is Shown {
+  fn text(self) -> Text { @reason }
+}
+
+// Holds the store's lock until it's dropped.
+pub type Store { pub readonly folder: Path, pub readonly manifest: Manifest, lock: io.Lock }
+
+// The folder has to be empty, so that all that's ever in it is the store's own.
+pub fn create(folder: Path, schema: Schema) {
+  io.make_folders(folder)
+  _lock = io.lock("{folder}/")
+  if not io.list_names(folder).all(name => file_trees.is_unfinished(name)) {
+    fail Refused { reason: "the folder isn't empty" }
+  }
+
+  save_manifest(folder, Manifest { schema })
+}
+
+pub fn open_to_read(folder: Path) -> Store { open(folder, shared: true) }
+
+// Also cleans up after any run that was interrupted.
+pub fn open_to_change(folder: Path) -> Store {
+  store = open(folder, shared: false)
+  store.remove_unlisted_files()
+  store
+}
+
+fn open(folder: Path, shared: Bool) -> Store {
+  if not io.exists("{folder}/{manifest_name}") {
+    fail Refused { reason: "there's no store in that folder" }
+  }
+
+  lock = io.lock("{folder}/", shared: shared)
+  manifest = decode_manifest(io.read("{folder}/{manifest_name}"))
+    else fail Damaged { file_name: manifest_name }
+
+  // A manifest that was restored by itself would make the only copy of the rows look like litter.
+  for listed in manifest.segments {
+    if io.stat("{folder}/{listed.file_name()}")?.size != listed.size() {
+      fail Damaged { file_name: listed.file_name() }
+    }
+  }
+
+  Store { folder, manifest, lock }
+}
+
+// Every change goes through here. The segments that it lists have to be durable already.
+pub fn Store.publish(edit self, take manifest: Manifest) {
+  save_manifest(@folder, manifest)
+  @manifest = manifest
+  @remove_unlisted_files()
+}
+
+fn Store.remove_unlisted_files(self) {
+  // A run that was killed may have replaced the manifest without syncing. If the power then failed,
+  // the old one would come back, and need its segments.
+  claim before io.remove(_, _) { io.sync returned _ }
+
+  io.sync(@folder)
+  listed = Set.of(@manifest.segments.map(each => each.file_name()))
+  for name in io.list_names(@folder) {
+    if file_trees.is_unfinished(name) or (segment.is_file_name(name) and not listed.has(name)) {
+      io.remove("{@folder}/{name}")
+    }
+  }
+}
+
+// The file is a CRC-32C, and then the bytes that it covers.
+fn save_manifest(folder: Path, manifest: Manifest) {
+  body = bytes.encode(manifest)
+  io.save("{folder}/{manifest_name}", concat([crc.crc32c(0, body).le_bytes(), body]))
+}
+
+fn decode_manifest(contents: [u8]) -> Manifest? {
+  if (try contents.le32(0)) != crc.crc32c(0, contents[4..]) { return none }
+  bytes.try_decode<Manifest>(contents[4..])
+}
