@@ -2,30 +2,59 @@
 import cli
 import io
 import system
-import ./commands { Report }
+import ./commands { Report, Selection }
+import ./history { Commit }
 import ./segment { Damaged }
+import ./store { Refused }
 
 // Keeps versioned trial data, and the exact extracts that papers cite.
 data Options { store: cli.File, command: Command }
 
 type Command =
-  | init(Columns)  // create a store in an empty folder
-  | status         // show the store's columns, commits and files
+  | init(Columns)                 // create a store in an empty folder
+  | commit(file: cli.FileOrDash)  // add or correct the rows in a CSV file
+  | delete(file: cli.FileOrDash)  // delete the rows whose keys are in a CSV file
+  | query(QueryOptions)           // print some rows as CSV
+  | status                        // show the store's columns, commits and files
 
 data Columns {
   key: Text,     // the columns that identify a row, with the participant first
   fields: Text,  // the other columns
 }
 
+data QueryOptions {
+  conditions: List<Text>,  // such as 'rt_ms<500'. Repeat it for rows that meet them all
+  columns: Text?,          // the columns to print, if not all
+  at: Commit?,             // the commit to read, if not the latest
+}
+
+fn QueryOptions.selection(self) -> Selection {
+  Selection { conditions: @conditions, columns: @columns, commit: @at }
+}
+
 Options is cli.Cli { store as "STORE", command as "COMMAND" }
 Columns is cli.Cli { key as "--key A,B", fields as "--fields C,D" }
+
+QueryOptions is cli.Cli {
+  conditions as "--where CONDITION"
+  columns as "--columns A,B"
+  at as "--at COMMIT"
+}
 
 const refused: u8 = 1
 const storage_failed: u8 = 3
 
+fn read_csv(file: cli.FileOrDash) -> Text {
+  contents = io.reader_or_stdin(file.path()).read_all() catch e { fail Refused { reason: "{e}" } }
+  contents.into_text() else fail Refused { reason: "the file isn't UTF-8" }
+}
+
 fn run(folder: Path, command: Command) -> Report {
   match command {
     :init(columns) => commands.init(folder, columns.key, columns.fields)
+    :commit(file) => commands.commit(folder, read_csv(file))
+    :delete(file) => commands.delete(folder, read_csv(file))
+    :query(options) => commands.query(folder, options.selection())
     :status => commands.status(folder)
   }
 }

@@ -1,5 +1,7 @@
 // These tests run the real main on a simulated machine.
+import csv
 import server/scenarios { CommandResult, read_file, read_file_bytes, run_command, write_file }
+import ./extract
 
 const init = "init --key who,trial --fields arm,rt,note"
 
@@ -7,6 +9,17 @@ const init = "init --key who,trial --fields arm,rt,note"
 fn with_store(scene: fn()) {
   scenarios.run(main, autostart: false, () => {
     _ = output_of(init)
+    scene()
+  })
+}
+
+const header = "who,trial,arm,rt,note\n"
+const first_rows = "P1,1,drug,400,calm\nP1,2,drug,650,sneezed\nP2,1,placebo,480,late\n"
+
+// The same, after commit 1 has added the first rows.
+fn with_trials(scene: fn()) {
+  with_store(() => {
+    _ = output_of("commit -", header + first_rows)
     scene()
   })
 }
@@ -58,5 +71,66 @@ test "a damaged manifest is reported" (position: u16) with scenarios {
   with_store(() => {
     flip_bit("lab/manifest", position)
     expect lab("status") == damage_report("manifest")
+  })
+}
+
+test "rows are added, corrected and deleted, and earlier commits stay readable" with scenarios {
+  with_trials(() => {
+    expect output_of("commit -", "rt,trial,who\n410,1,P1\n650,2,P1\n")
+      == "commit 2: 0 added, 1 corrected, 0 deleted\n"
+    expect output_of("delete -", "who,trial\nP1,2\n")
+      == "commit 3: 0 added, 0 corrected, 1 deleted\n"
+    expect output_of("commit -", header + "P10,1,drug,NA,\nP2,10,placebo,300,\n")
+      == "commit 4: 2 added, 0 corrected, 0 deleted\n"
+
+    expect output_of("query")
+      == header + "P1,1,drug,410,calm\nP2,1,placebo,480,late\nP2,10,placebo,300,\nP10,1,drug,NA,\n"
+    expect output_of("query --where 'rt<500' --where arm=drug --columns rt,who")
+      == "rt,who\n410,P1\n"
+    expect output_of("query --at 1") == header + first_rows
+    expect output_of("query --at 0") == header
+    expect lab("query --at 5") == refusal("the latest commit is 4")
+  })
+}
+
+test "a file that changes nothing makes no commit" with scenarios {
+  with_trials(() => {
+    expect output_of("commit -", header + each("", first_rows)) == "nothing to change\n"
+  })
+}
+
+test "any text comes back as it went in" (note: Text) with scenarios {
+  with_store(() => {
+    row = extract.line_of(["P1", "1", "drug", "400", note])
+    _ = output_of("commit -", header + row)
+    expect csv.rows(output_of("query --columns note"), ',') == [["note"], [note]]
+  })
+}
+
+test "one bad line refuses the whole file" with scenarios {
+  with_trials(() => {
+    good = "who,trial,rt\nP1,1,999\n"
+    expect lab("commit -", good + "P1,1,5\n") == refusal("line 3: line 2 has the same key")
+    expect lab("commit -", good + "P3,1,5\n")
+      == refusal("line 3: the row is new, so it needs every column")
+    for who in ["", "P2 ", "\u{a0}P2"] {
+      expect lab("commit -", good + "{who},1,5\n")
+        == refusal("line 3: a key's cell is empty, or has a space at one end")
+    }
+
+    expect lab("commit -", good + "P2,1\n").exit_code == 1
+    expect lab("commit -", "").exit_code == 1
+    expect lab("commit -", "who,rt\n") == refusal(`the header lacks the key's column "trial"`)
+    expect lab("commit -", "who,trial,age\n") == refusal(`there's no column "age"`)
+    expect lab("commit nowhere") == refusal(`"nowhere": no such file or folder`)
+    expect lab("delete -", good + "P3,1,5\n") == refusal("line 3: there's no such row")
+    expect output_of("query") == header + first_rows
+  })
+}
+
+test "a damaged segment is reported, and nothing is printed" (position: u16) with scenarios {
+  with_trials(() => {
+    flip_bit("lab/000001.segment", position)
+    expect lab("query") == damage_report("000001.segment")
   })
 }

@@ -4,7 +4,7 @@ import bytes { Bytes }
 import crc
 import file_trees
 import io
-import ./history { Commit }
+import ./history { Commit, History }
 import ./schema { Schema }
 import ./segment { Damaged, Segment }
 
@@ -66,6 +66,10 @@ fn open(folder: Path, shared: Bool) -> Store {
   }
 
   Store { folder, manifest, lock }
+}
+
+pub fn Store.scan<E>(self, visit: fn(History) fails E) {
+  segment.scan(@folder, @manifest.segments, visit)
 }
 
 // Every change goes through here. The segments that it lists have to be durable already.

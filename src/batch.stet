@@ -1,0 +1,103 @@
+// Turns a CSV file of new, corrected or deleted rows into one commit.
+import csv
+import unicode
+import ./history { Commit, History, Version }
+import ./schema { Column, Key, Schema, key_precedes }
+import ./segment
+import ./store { Refused, Store }
+
+// The rows are in key order, and each has a cell for each of the columns.
+type Batch { columns: List<Column>, rows: List<Row> }
+type Row { key: Key, cells: List<Text>, line: Size }
+
+// `commit` is none if there was nothing to change.
+pub data Outcome { commit: Commit?, added: Size, corrected: Size, deleted: Size }
+
+fn Row.refusal(self, reason: Str) -> Refused { Refused { reason: "line {@line}: {reason}" } }
+
+fn Batch.parse(text: Str, schema: Schema) -> Batch {
+  var reader = csv.named_reader(text, ',')
+  columns = schema.columns_named(reader.names)
+  key_positions = schema.key_columns().map(column => {
+    columns.find(column)
+      else fail Refused { reason: "the header lacks the key's column \"{schema.name_of(column)}\"" }
+  })
+
+  var rows = List<Row>()
+  while reader.next() {
+    row = Row { key: key_positions.map(at => reader.row[at]), cells: reader.row, line: reader.line }
+
+    // With a stray space, a participant's rows would be missed when they withdraw.
+    if row.key.any(cell => cell.is_empty() or cell != unicode.trim(cell)) {
+      fail row.refusal("a key's cell is empty, or has a space at one end")
+    }
+
+    rows.push(row)
+  }
+
+  rows.sort_with((a, b) => key_precedes(a.key, b.key))
+  for at in 1..rows.size {
+    if rows[at].key == rows[at - 1].key {
+      fail rows[at].refusal("line {rows[at - 1].line} has the same key")
+    }
+  }
+
+  Batch { columns, rows }
+}
+
+fn Batch.current_versions(self, store: Store) -> List<Version?> {
+  segment.look_up(store.folder, store.manifest.segments, @rows.map(row => row.key))
+}
+
+// Adds the rows that are new, and corrects the others. A correction may leave out columns.
+pub fn commit_rows(edit store: Store, text: Str) -> Outcome {
+  batch = Batch.parse(text, store.manifest.schema)
+  commit = store.manifest.head + 1
+  no_fields = List<Text?>.filled(store.manifest.schema.fields.size, none)
+  var written = List<History>(), added = 0
+  for at, current in batch.current_versions(store) {
+    row = batch.rows[at]
+    var fields = if current is some(version) { version.fields } else { no_fields }
+    for position, column in batch.columns {
+      if column is :field(field) { fields[field] = row.cells[position] }
+    }
+
+    if fields.has(none) { fail row.refusal("the row is new, so it needs every column") }
+    if current is some(version) and version.fields == fields { continue }
+    if current is none { added += 1 }
+    version = Version { since: commit, until: none, fields }
+    written.push(History { key: row.key, versions: [version] })
+  }
+
+  Outcome {
+    commit: append(edit store, written),
+    added,
+    corrected: written.size - added,
+    deleted: 0,
+  }
+}
+
+// Only the key's columns matter, so a query's output can be passed straight in.
+pub fn delete_rows(edit store: Store, text: Str) -> Outcome {
+  batch = Batch.parse(text, store.manifest.schema)
+  if batch.current_versions(store).find(none) is some(at) {
+    fail batch.rows[at].refusal("there's no such row")
+  }
+
+  written = batch.rows.map(row => History { key: row.key, versions: [] })
+  Outcome { commit: append(edit store, written), added: 0, corrected: 0, deleted: written.size }
+}
+
+fn append(edit store: Store, written: [History]) -> Commit? {
+  if written.is_empty() { return none }
+
+  var manifest = store.manifest
+  manifest.head += 1
+  manifest.segments.push(segment.write(store.folder, manifest.next_segment, manifest.head, add => {
+    for history in written { add(history) }
+  }))
+
+  manifest.next_segment += 1
+  store.publish(manifest)
+  store.manifest.head
+}
