@@ -1,13 +1,14 @@
 // What each command does, and how its answer is worded.
 import ./batch { Outcome }
-import ./extract
+import ./citation { Citation }
+import ./extract { Fingerprint, Tally }
 import ./filter { Condition }
 import ./history { Commit, Query }
 import ./schema { Key, Schema }
-import ./store { Manifest, Refused }
+import ./store { Manifest, Refused, Store }
 
 // A command's answer. It's printed after the store is unlocked, so a slow reader holds nobody up.
-pub data Report { output: Text, remark: Text? = none }
+pub data Report { output: Text, remark: Text? = none, found_damage: Bool = false }
 
 // A query as the user wrote it. By default it has every column, at the latest commit.
 pub data Selection { conditions: List<Text>, columns: Text?, commit: Commit? }
@@ -44,6 +45,7 @@ pub fn status(folder: Path) -> Report {
     "key: {manifest.schema.key.join(",")}",
     "fields: {manifest.schema.fields.join(",")}",
     "latest commit: {manifest.head}",
+    "citations: {manifest.citations.size}",
     "segments: {manifest.segments.size}, with {size.with_noun("byte", "bytes")}",
   ]
 
@@ -68,11 +70,76 @@ fn describe_commit(outcome: Outcome) -> Report {
 
 pub fn query(folder: Path, selection: Selection) -> Report {
   opened = store.open_to_read(folder)
-  wanted = selection.resolve(opened.manifest)
-  var output = extract.header_line(opened.manifest.schema, wanted)
-  opened.scan(history => if history.row(wanted) is some(cells) {
-    output.add(extract.row_line(cells))
-  })
-
+  (output, _) = run_query(opened, selection.resolve(opened.manifest))
   Report { output }
+}
+
+fn run_query(opened: Store, wanted: Query) -> (Text, Fingerprint) {
+  var output = extract.header_line(opened.manifest.schema, wanted)
+  var tally = Tally.new(opened.manifest.schema, wanted)
+  opened.scan(history => if tally.add(history) is some(line) { output.add(line) })
+  (output, tally.fingerprint())
+}
+
+pub fn cite(folder: Path, name: Str, selection: Selection) -> Report {
+  if not citation.is_valid_name(name) {
+    fail Refused { reason: "a citation's name has to be one word" }
+  }
+
+  var opened = store.open_to_change(folder)
+  var manifest = opened.manifest
+  if manifest.citations.any(each => each.name == name) {
+    fail Refused { reason: "the name \"{name}\" has been used" }
+  }
+
+  wanted = selection.resolve(manifest)
+  cited = Citation { name, query: wanted, published: opened.fingerprints([wanted])[0] }
+  manifest.citations.push(cited)
+  opened.publish(manifest)
+  Report { output: describe_citation(cited, opened.manifest.schema) }
+}
+
+pub fn citations(folder: Path) -> Report {
+  opened = store.open_to_read(folder)
+  records = opened.manifest.citations.map(cited => describe_citation(cited, opened.manifest.schema))
+  Report { output: records.join("\n") }
+}
+
+fn describe_citation(cited: Citation, schema: Schema) -> Text {
+  var text = "{cited.name}\n  commit: {cited.query.commit}\n"
+  for condition in cited.query.conditions { text.add("  where: {condition.describe(schema)}\n") }
+  text.add("  columns: {cited.query.columns.map(column => schema.name_of(column)).join(",")}\n")
+  text.add("  rows: {cited.published.rows}\n  sha256: {cited.published.sha256}\n")
+  text
+}
+
+pub fn rerun(folder: Path, name: Str) -> Report {
+  claim if succeeds { Citation.check returned _ }
+
+  opened = store.open_to_read(folder)
+  cited = opened.manifest.citation_named(name)
+  (output, found) = run_query(opened, cited.query)
+  cited.check(found)
+  Report { output, remark: describe_check(cited) }
+}
+
+pub fn verify(folder: Path) -> Report {
+  opened = store.open_to_read(folder)
+  var report = Report { output: "" }
+  for at, found in opened.fingerprints(opened.manifest.cited_queries()) {
+    cited = opened.manifest.citations[at]
+    cited.check(found) catch mismatch {
+      report.output.add("{mismatch}\n")
+      report.found_damage = true
+      continue
+    }
+
+    report.output.add("{describe_check(cited)}\n")
+  }
+
+  report
+}
+
+fn describe_check(cited: Citation) -> Text {
+  "{cited.name}: {cited.published.rows.with_noun("row", "rows")}, exactly as published"
 }

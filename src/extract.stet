@@ -1,7 +1,33 @@
-// A query's result, as the CSV that's printed.
+// A query's result, as the CSV that's printed, and its checksum.
+import codec
 import csv
-import ./history { Query }
+import sha256 { Sha256 }
+import ./history { History, Query }
 import ./schema { Schema }
+
+// `sha256` is in hex, and covers the whole CSV, so a reader can check it with sha256sum.
+pub data Fingerprint { rows: Size, sha256: Text }
+
+// Works out a query's fingerprint from each history in turn, without keeping the rows.
+pub type Tally { query: Query, rows: Size, hash: Sha256 }
+
+pub fn Tally.new(schema: Schema, query: Query) -> Tally {
+  var hash = Sha256.new()
+  hash.add(header_line(schema, query))
+  Tally { query, rows: 0, hash }
+}
+
+// Returns the history's line, if it's in the result.
+pub fn Tally.add(edit self, history: History) -> ignorable Text? {
+  line = row_line(try history.row(@query))
+  @hash.add(line)
+  @rows += 1
+  line
+}
+
+pub fn Tally.fingerprint(self) -> Fingerprint {
+  Fingerprint { rows: @rows, sha256: codec.hex(@hash.digest()) }
+}
 
 pub fn header_line(schema: Schema, query: Query) -> Text {
   line_of(query.columns.map(column => schema.name_of(column)))

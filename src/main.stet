@@ -2,6 +2,7 @@
 import cli
 import io
 import system
+import ./citation { Mismatch }
 import ./commands { Report, Selection }
 import ./history { Commit }
 import ./segment { Damaged }
@@ -11,11 +12,15 @@ import ./store { Refused }
 data Options { store: cli.File, command: Command }
 
 type Command =
-  | init(Columns)                 // create a store in an empty folder
-  | commit(file: cli.FileOrDash)  // add or correct the rows in a CSV file
-  | delete(file: cli.FileOrDash)  // delete the rows whose keys are in a CSV file
-  | query(QueryOptions)           // print some rows as CSV
-  | status                        // show the store's columns, commits and files
+  | init(Columns)                   // create a store in an empty folder
+  | commit(file: cli.FileOrDash)    // add or correct the rows in a CSV file
+  | delete(file: cli.FileOrDash)    // delete the rows whose keys are in a CSV file
+  | query(QueryOptions)             // print some rows as CSV
+  | cite(name: Text, QueryOptions)  // record a query, so that its result never changes
+  | citations                       // list what was recorded of each citation
+  | rerun(name: Text)               // print a citation's rows, once they've matched its checksum
+  | verify                          // check every citation, and every file
+  | status                          // show the store's columns, commits and files
 
 data Columns {
   key: Text,     // the columns that identify a row, with the participant first
@@ -55,6 +60,10 @@ fn run(folder: Path, command: Command) -> Report {
     :commit(file) => commands.commit(folder, read_csv(file))
     :delete(file) => commands.delete(folder, read_csv(file))
     :query(options) => commands.query(folder, options.selection())
+    :cite(name, options) => commands.cite(folder, name, options.selection())
+    :citations => commands.citations(folder)
+    :rerun(name) => commands.rerun(folder, name)
+    :verify => commands.verify(folder)
     :status => commands.status(folder)
   }
 }
@@ -67,7 +76,7 @@ fn main() -> u8 {
   options = cli.read<Options>("extracts") catch e { return cli.report(e) }
   report = run(options.store.path(), options.command) catch failure {
     exit_code = match failure {
-      io.Error(_) | Damaged(_) => storage_failed
+      io.Error(_) | Damaged(_) | Mismatch(_) => storage_failed
       else => refused
     }
 
@@ -79,5 +88,5 @@ fn main() -> u8 {
   }
 
   if report.remark is some(remark) { io.print_error(remark) }
-  0
+  if report.found_damage { storage_failed } else { 0 }
 }

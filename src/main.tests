@@ -1,5 +1,8 @@
 // These tests run the real main on a simulated machine.
+import codec
+import crc
 import csv
+import sha256
 import server/scenarios { CommandResult, read_file, read_file_bytes, run_command, write_file }
 import ./extract
 
@@ -53,7 +56,8 @@ fn flip_bit(path: Str, position: Int) {
 test "a new store has its columns and no commits" with scenarios {
   with_store(() => {
     expect output_of("status")
-      == "key: who,trial\nfields: arm,rt,note\nlatest commit: 0\nsegments: 0, with 0 bytes\n"
+      == "key: who,trial\nfields: arm,rt,note\nlatest commit: 0\ncitations: 0\n"
+        + "segments: 0, with 0 bytes\n"
   })
 }
 
@@ -132,5 +136,51 @@ test "a damaged segment is reported, and nothing is printed" (position: u16) wit
   with_trials(() => {
     flip_bit("lab/000001.segment", position)
     expect lab("query") == damage_report("000001.segment")
+  })
+}
+
+const cite_fast = "cite fast --where 'rt<500' --columns who,arm"
+const fast_rows = "who,arm\nP1,drug\nP2,placebo\n"
+
+fn sha256_of(text: Str) -> Text { codec.hex(sha256.sha256(text)) }
+
+test "a citation records its filter, columns, commit and checksum" with scenarios {
+  with_trials(() => {
+    record = "fast\n  commit: 1\n  where: rt < 500\n  columns: who,arm\n  rows: 2\n"
+      + "  sha256: {sha256_of(fast_rows)}\n"
+    expect output_of(cite_fast) == record
+    expect output_of("citations") == record
+    expect lab("cite fast") == refusal(`the name "fast" has been used`)
+    expect lab("cite 'my paper'") == refusal("a citation's name has to be one word")
+    expect lab("rerun slow") == refusal(`there's no citation "slow"`)
+  })
+}
+
+test "a citation outlasts corrections" with scenarios {
+  with_trials(() => {
+    _ = output_of(cite_fast)
+    _ = output_of("commit -", "who,trial,rt\nP1,1,900\nP1,2,100\n")
+    _ = output_of("delete -", "who,trial\nP2,1\n")
+    checked = "fast: 2 rows, exactly as published\n"
+    expect lab("rerun fast") == CommandResult { stdout: fast_rows, stderr: checked }
+    expect output_of("verify") == checked
+  })
+}
+
+// Rewrites the manifest with a sound CRC, but with another checksum for its first citation.
+fn falsify_checksum() {
+  saved = read_file_bytes("lab/manifest") else panic("the test made a store")
+  digest = sha256_of(fast_rows)
+  body = saved[4..].replace(digest, sha256_of("other rows"))
+  write_file("lab/manifest", concat([crc.crc32c(0, body).le_bytes(), body]))
+}
+
+test "rows that don't match a citation's checksum aren't printed" with scenarios {
+  with_trials(() => {
+    _ = output_of(cite_fast)
+    falsify_checksum()
+    message = "fast: the stored rows don't match the citation's checksum\n"
+    expect lab("rerun fast") == CommandResult { exit_code: 3, stderr: "extracts: {message}" }
+    expect lab("verify") == CommandResult { exit_code: 3, stdout: message }
   })
 }

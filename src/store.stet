@@ -4,7 +4,9 @@ import bytes { Bytes }
 import crc
 import file_trees
 import io
-import ./history { Commit, History }
+import ./citation { Citation }
+import ./extract { Fingerprint, Tally }
+import ./history { Commit, History, Query }
 import ./schema { Schema }
 import ./segment { Damaged, Segment }
 
@@ -15,9 +17,17 @@ pub data Manifest {
   head: Commit = 0,              // the latest commit
   segments: List<Segment> = [],  // oldest first
   next_segment: Size = 1,
+  citations: List<Citation> = [],
 }
 
 Manifest is Bytes { is_saved = true }
+
+pub fn Manifest.citation_named(self, name: Str) -> Citation {
+  @citations.first_where(each => each.name == name)
+    else fail Refused { reason: "there's no citation \"{name}\"" }
+}
+
+pub fn Manifest.cited_queries(self) -> List<Query> { @citations.map(each => each.query) }
 
 // A request that can't be granted. The store is as it was.
 pub data Refused { reason: Text }
@@ -70,6 +80,13 @@ fn open(folder: Path, shared: Bool) -> Store {
 
 pub fn Store.scan<E>(self, visit: fn(History) fails E) {
   segment.scan(@folder, @manifest.segments, visit)
+}
+
+// Runs all the queries in one scan.
+pub fn Store.fingerprints(self, queries: [Query]) -> List<Fingerprint> {
+  var tallies = queries.map(query => Tally.new(@manifest.schema, query))
+  @scan(history => for edit tally in tallies { tally.add(history) })
+  tallies.map(tally => tally.fingerprint())
 }
 
 // Every change goes through here. The segments that it lists have to be durable already.
