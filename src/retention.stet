@@ -1,0 +1,108 @@
+// Decides what a merge keeps of a row. A pin is the query of a citation.
+import ./history { History, Query, Version }
+
+part retention_proof
+
+// Keeps the current version whole, and of the old ones only what the pins can see.
+pub fn compact(history: History, pins: [Query]) -> History {
+  claim result.key == history.key
+
+  // Each citation gets the same row with the same fields, or still gets none.
+  claim every pin in pins { result.row(pin) == history.row(pin) }
+
+  // So does any query of today's data.
+  claim every query: Query {
+    if is_up_to_date(query, history) { result.row(query) == history.row(query) }
+  }
+
+  // Nothing slips in: no query, cited or not, gains a row that it didn't have.
+  claim every query: Query {
+    if history.row(query) is none { result.row(query) is none }
+  }
+
+  // No old version or field is kept that no citation needs.
+  claim every version in result.versions { is_all_needed(history.key, version, pins) }
+
+  var versions = List<Version>()
+  for at, version in history.versions {
+    invariant every query: Query {
+      if history.versions[..at].all(each => not query.sees(history.key, each)) {
+        versions.all(each => not query.sees(history.key, each))
+      }
+    }
+
+    invariant every query: Query {
+      if pins.has(query) or is_up_to_date(query, history) {
+        agree(query, history.key, versions, history.versions[..at])
+      }
+    }
+
+    kept = trim(history.key, version, pins)
+    prove every query: Query {
+      if pins.has(query) or is_up_to_date(query, history) {
+        agree(query, history.key, with_kept(versions, kept), history.versions[..at + 1])
+      }
+    } by {
+      prove stands_in(query, history.key, kept, version)
+      still_agree(query, history.key, versions, history.versions[..at], kept, version)
+      prove history.versions[..at + 1] == history.versions[..at] + [version]
+    }
+
+    if kept is some(trimmed) { versions.push(trimmed) }
+  }
+
+  compacted = History { key: history.key, versions }
+  prove every query: Query {
+    if pins.has(query) or is_up_to_date(query, history) {
+      compacted.row(query) == history.row(query)
+    }
+  } by {
+    same_row(query, compacted, history)
+  }
+
+  compacted
+}
+
+spec fn is_up_to_date(query: Query, history: History) -> Bool {
+  every version in history.versions {
+    if version.until is some(end) { end <= query.commit }
+  }
+}
+
+spec fn is_all_needed(key: [Text], version: Version, pins: [Query]) -> Bool {
+  if version.until is none { return true }
+  (any pin in pins { pin.sees(key, version) }) and every at in 0..version.fields.size {
+    version.fields[at] is none
+      or any pin in pins { pin.sees(key, version) and names_field(pin, at) }
+  }
+}
+
+spec fn names_field(query: Query, at: Int) -> Bool {
+  (any column in query.columns { column is :field(field) and field == at })
+    or any condition in query.conditions { condition.column is :field(field) and field == at }
+}
+
+fn trim(key: [Text], version: Version, pins: [Query]) -> Version? {
+  claim if version.until is none { result == version }
+  claim every query: Query {
+    if result is some(kept) and query.sees(key, kept) { query.sees(key, version) }
+  }
+
+  claim every pin in pins { stands_in(pin, key, result, version) }
+  claim if result is some(kept) { is_all_needed(key, kept, pins) }
+
+  if version.until is none { return version }
+  if not pins.any(pin => pin.sees(key, version)) { return none }
+
+  fields = List<Text?>.filled_by(version.fields.size, at => {
+    is_needed = pins.any(pin => reads_field(pin, at) and pin.sees(key, version))
+    if is_needed { version.fields[at] } else { none }
+  })
+
+  Version { since: version.since, until: version.until, fields }
+}
+
+// A rerun applies the filter again, so it needs the filter's fields as well as the chosen ones.
+fn reads_field(query: Query, at: Size) -> Bool {
+  query.columns.has(:field(at)) or query.conditions.any(each => each.column == :field(at))
+}
