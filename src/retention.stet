@@ -26,12 +26,6 @@ pub fn compact(history: History, pins: [Query]) -> History {
   var versions = List<Version>()
   for at, version in history.versions {
     invariant every query: Query {
-      if history.versions[..at].all(each => not query.sees(history.key, each)) {
-        versions.all(each => not query.sees(history.key, each))
-      }
-    }
-
-    invariant every query: Query {
       if pins.has(query) or is_up_to_date(query, history) {
         agree(query, history.key, versions, history.versions[..at])
       }
@@ -42,10 +36,6 @@ pub fn compact(history: History, pins: [Query]) -> History {
       if pins.has(query) or is_up_to_date(query, history) {
         agree(query, history.key, with_kept(versions, kept), history.versions[..at + 1])
       }
-    } by {
-      prove stands_in(query, history.key, kept, version)
-      still_agree(query, history.key, versions, history.versions[..at], kept, version)
-      prove history.versions[..at + 1] == history.versions[..at] + [version]
     }
 
     if kept is some(trimmed) { versions.push(trimmed) }

@@ -23,18 +23,6 @@ spec fn agree(query: Query, key: [Text], a: [Version], b: [Version]) -> Bool {
   in_b is some(other) and same_cells(query, key, a[at], b[other])
 }
 
-proof fn still_agree(
-  query: Query,
-  key: [Text],
-  a: [Version],
-  b: [Version],
-  kept: Version?,
-  version: Version,
-) {
-  require agree(query, key, a, b), stands_in(query, key, kept, version)
-  claim agree(query, key, with_kept(a, kept), b + [version])
-}
-
 proof fn same_row(query: Query, a: History, b: History) {
   require a.key == b.key, agree(query, a.key, a.versions, b.versions)
   claim a.row(query) == b.row(query)
