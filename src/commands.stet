@@ -4,6 +4,7 @@ import ./citation { Citation }
 import ./extract { Fingerprint, Tally }
 import ./filter { Condition }
 import ./history { Commit, Query }
+import ./retention
 import ./schema { Key, Schema }
 import ./store { Manifest, Refused, Store }
 
@@ -17,6 +18,10 @@ fn Selection.resolve(self, manifest: Manifest) -> Query {
   commit = @commit else manifest.head
   if commit > manifest.head {
     fail Refused { reason: "the latest commit is {manifest.head}" }
+  }
+
+  if commit < manifest.horizon {
+    fail Refused { reason: "before commit {manifest.horizon}, only citations have been kept" }
   }
 
   schema = manifest.schema
@@ -40,17 +45,19 @@ fn split_names(names: Str) -> List<Text> { names.split(',').map(name => Text(nam
 pub fn status(folder: Path) -> Report {
   opened = store.open_to_read(folder)
   manifest = opened.manifest
-  size = manifest.segments.sum(segment => segment.size())
   lines = [
     "key: {manifest.schema.key.join(",")}",
     "fields: {manifest.schema.fields.join(",")}",
     "latest commit: {manifest.head}",
+    "earliest readable commit: {manifest.horizon}",
     "citations: {manifest.citations.size}",
-    "segments: {manifest.segments.size}, with {size.with_noun("byte", "bytes")}",
+    "segments: {manifest.segments.size}, with {describe_size(manifest.stored_bytes())}",
   ]
 
   Report { output: lines.join("\n") + "\n" }
 }
+
+fn describe_size(size: Int) -> Text { size.with_noun("byte", "bytes") }
 
 pub fn commit(folder: Path, rows: Str) -> Report {
   var opened = store.open_to_change(folder)
@@ -142,4 +149,15 @@ pub fn verify(folder: Path) -> Report {
 
 fn describe_check(cited: Citation) -> Text {
   "{cited.name}: {cited.published.rows.with_noun("row", "rows")}, exactly as published"
+}
+
+pub fn merge(folder: Path) -> Report {
+  var opened = store.open_to_change(folder)
+  size_before = opened.manifest.stored_bytes()
+  pins = opened.manifest.cited_queries()
+  planned = Manifest { ..opened.manifest, horizon: opened.manifest.head }
+  opened.rewrite(planned, history => retention.compact(history, pins))
+
+  size = opened.manifest.stored_bytes()
+  Report { output: "merged {describe_size(size_before)} into {describe_size(size)}\n" }
 }

@@ -20,6 +20,7 @@ type Command =
   | citations                       // list what was recorded of each citation
   | rerun(name: Text)               // print a citation's rows, once they've matched its checksum
   | verify                          // check every citation, and every file
+  | merge                           // discard all history that no citation can see
   | status                          // show the store's columns, commits and files
 
 data Columns {
@@ -64,6 +65,7 @@ fn run(folder: Path, command: Command) -> Report {
     :citations => commands.citations(folder)
     :rerun(name) => commands.rerun(folder, name)
     :verify => commands.verify(folder)
+    :merge => commands.merge(folder)
     :status => commands.status(folder)
   }
 }

@@ -3,7 +3,9 @@ import codec
 import crc
 import csv
 import sha256
-import server/scenarios { CommandResult, read_file, read_file_bytes, run_command, write_file }
+import server/scenarios {
+  CommandResult, count_files_containing, read_file, read_file_bytes, run_command, write_file,
+}
 import ./extract
 
 const init = "init --key who,trial --fields arm,rt,note"
@@ -56,8 +58,8 @@ fn flip_bit(path: Str, position: Int) {
 test "a new store has its columns and no commits" with scenarios {
   with_store(() => {
     expect output_of("status")
-      == "key: who,trial\nfields: arm,rt,note\nlatest commit: 0\ncitations: 0\n"
-        + "segments: 0, with 0 bytes\n"
+      == "key: who,trial\nfields: arm,rt,note\nlatest commit: 0\nearliest readable commit: 0\n"
+        + "citations: 0\nsegments: 0, with 0 bytes\n"
   })
 }
 
@@ -182,5 +184,65 @@ test "rows that don't match a citation's checksum aren't printed" with scenarios
     message = "fast: the stored rows don't match the citation's checksum\n"
     expect lab("rerun fast") == CommandResult { exit_code: 3, stderr: "extracts: {message}" }
     expect lab("verify") == CommandResult { exit_code: 3, stdout: message }
+  })
+}
+
+test "a merge keeps what's cited, and the rest leaves the disk" with scenarios {
+  with_trials(() => {
+    _ = output_of(cite_fast)
+    _ = output_of("commit -", header + "P1,1,drug,900,redone\nP1,2,drug,100,redone\n")
+    _ = output_of("delete -", "who,trial\nP2,1\n")
+    today = output_of("query")
+    for _ in 0..2 {
+      _ = output_of("merge")
+      expect output_of("rerun fast") == fast_rows
+      expect output_of("query") == today
+    }
+
+    for gone in ["calm", "sneezed", "late"] { expect count_files_containing(gone) == 0 }
+    expect count_files_containing("placebo") == 1
+  })
+}
+
+test "an older version doesn't slip into a later citation" (is_deleted: Bool) with scenarios {
+  with_trials(() => {
+    _ = output_of(cite_fast)
+    _ = output_of(if is_deleted { "delete -" } else { "commit -" }, "who,trial,rt\nP1,1,900\n")
+    _ = output_of("cite later --where 'rt<500' --columns who,arm")
+    _ = output_of("commit -", header + "P1,1,drug,950,\n")
+    _ = output_of("merge")
+    expect output_of("rerun fast") == fast_rows
+    expect output_of("rerun later") == "who,arm\nP2,placebo\n"
+  })
+}
+
+test "a commit that's been merged away can't be read or cited" with scenarios {
+  with_trials(() => {
+    _ = output_of("commit -", "who,trial,rt\nP1,1,900\n")
+    _ = output_of("cite in_time --at 1")
+    _ = output_of("merge")
+    expect output_of("rerun in_time") == header + first_rows
+    expect lab("{each("query", "cite too_late")} --at 1")
+      == refusal("before commit 2, only citations have been kept")
+  })
+}
+
+test "a merge that can't reproduce a citation discards nothing" with scenarios {
+  with_trials(() => {
+    _ = output_of(cite_fast)
+    _ = output_of("delete -", header + first_rows)
+    falsify_checksum()
+    expect lab("merge").exit_code == 3
+    expect output_of("query --at 1") == header + first_rows
+  })
+}
+
+test "a manifest that's restored by itself doesn't get the rows removed" with scenarios {
+  with_trials(() => {
+    backup = read_file_bytes("lab/manifest") else panic("the test made a store")
+    _ = output_of("merge")
+    write_file("lab/manifest", backup)
+    expect lab("merge") == damage_report("000001.segment")
+    expect count_files_containing("sneezed") == 1
   })
 }

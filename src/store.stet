@@ -15,6 +15,7 @@ const manifest_name = "manifest"
 pub data Manifest {
   schema: Schema,
   head: Commit = 0,              // the latest commit
+  horizon: Commit = 0,           // the earliest that no merge has taken anything from
   segments: List<Segment> = [],  // oldest first
   next_segment: Size = 1,
   citations: List<Citation> = [],
@@ -26,6 +27,8 @@ pub fn Manifest.citation_named(self, name: Str) -> Citation {
   @citations.first_where(each => each.name == name)
     else fail Refused { reason: "there's no citation \"{name}\"" }
 }
+
+pub fn Manifest.stored_bytes(self) -> Size { @segments.sum(each => each.size()) }
 
 pub fn Manifest.cited_queries(self) -> List<Query> { @citations.map(each => each.query) }
 
@@ -82,11 +85,43 @@ pub fn Store.scan<E>(self, visit: fn(History) fails E) {
   segment.scan(@folder, @manifest.segments, visit)
 }
 
-// Runs all the queries in one scan.
 pub fn Store.fingerprints(self, queries: [Query]) -> List<Fingerprint> {
-  var tallies = queries.map(query => Tally.new(@manifest.schema, query))
-  @scan(history => for edit tally in tallies { tally.add(history) })
+  fingerprints_in(@folder, @manifest, queries)
+}
+
+// Runs all the queries in one scan.
+fn fingerprints_in(folder: Path, manifest: Manifest, queries: [Query]) -> List<Fingerprint> {
+  var tallies = queries.map(query => Tally.new(manifest.schema, query))
+  segment.scan(
+    folder,
+    manifest.segments,
+    history => for edit tally in tallies { tally.add(history) },
+  )
   tallies.map(tally => tally.fingerprint())
+}
+
+// Replaces all the segments with one, which has what `keep` leaves of each history. `planned` is
+// the manifest to go with it.
+pub fn Store.rewrite(edit self, take planned: Manifest, keep: fn(History) -> History) {
+  // The old files go only after every citation has been rerun from the new one.
+  claim before Store.publish(_, manifest) { check_citations(_, manifest) returned _ }
+
+  planned.segments = [
+    segment.write(@folder, planned.next_segment, planned.head, add => @scan(history => {
+      kept = keep(history)
+      if not kept.versions.is_empty() { add(kept) }
+    })),
+  ]
+
+  planned.next_segment += 1
+  check_citations(@folder, planned)
+  @publish(planned)
+}
+
+fn check_citations(folder: Path, manifest: Manifest) {
+  for at, found in fingerprints_in(folder, manifest, manifest.cited_queries()) {
+    manifest.citations[at].check(found)
+  }
 }
 
 // Every change goes through here. The segments that it lists have to be durable already.
