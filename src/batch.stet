@@ -57,6 +57,10 @@ pub fn commit_rows(edit store: Store, text: Str) -> Outcome {
   var written = List<History>(), added = 0
   for at, current in batch.current_versions(store) {
     row = batch.rows[at]
+    if store.manifest.withdrawn.has(row.key[0]) {
+      fail row.refusal("\"{row.key[0]}\" has withdrawn")
+    }
+
     var fields = if current is some(version) { version.fields } else { no_fields }
     for position, column in batch.columns {
       if column is :field(field) { fields[field] = row.cells[position] }

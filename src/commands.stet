@@ -7,6 +7,7 @@ import ./history { Commit, Query }
 import ./retention
 import ./schema { Key, Schema }
 import ./store { Manifest, Refused, Store }
+import ./withdrawal
 
 // A command's answer. It's printed after the store is unlocked, so a slow reader holds nobody up.
 pub data Report { output: Text, remark: Text? = none, found_damage: Bool = false }
@@ -51,11 +52,14 @@ pub fn status(folder: Path) -> Report {
     "latest commit: {manifest.head}",
     "earliest readable commit: {manifest.horizon}",
     "citations: {manifest.citations.size}",
+    "withdrawn participants: {manifest.withdrawn.size}",
     "segments: {manifest.segments.size}, with {describe_size(manifest.stored_bytes())}",
   ]
 
   Report { output: lines.join("\n") + "\n" }
 }
+
+fn describe_rows(count: Int) -> Text { count.with_noun("row", "rows") }
 
 fn describe_size(size: Int) -> Text { size.with_noun("byte", "bytes") }
 
@@ -100,7 +104,8 @@ pub fn cite(folder: Path, name: Str, selection: Selection) -> Report {
   }
 
   wanted = selection.resolve(manifest)
-  cited = Citation { name, query: wanted, published: opened.fingerprints([wanted])[0] }
+  published = opened.fingerprints([wanted])[0]
+  cited = Citation { name, query: wanted, published, remaining: published }
   manifest.citations.push(cited)
   opened.publish(manifest)
   Report { output: describe_citation(cited, opened.manifest.schema) }
@@ -117,6 +122,11 @@ fn describe_citation(cited: Citation, schema: Schema) -> Text {
   for condition in cited.query.conditions { text.add("  where: {condition.describe(schema)}\n") }
   text.add("  columns: {cited.query.columns.map(column => schema.name_of(column)).join(",")}\n")
   text.add("  rows: {cited.published.rows}\n  sha256: {cited.published.sha256}\n")
+  if cited.removed_rows() > 0 {
+    text.add("  rows removed by withdrawal: {cited.removed_rows()}\n")
+    text.add("  sha256 of the rest: {cited.remaining.sha256}\n")
+  }
+
   text
 }
 
@@ -148,7 +158,10 @@ pub fn verify(folder: Path) -> Report {
 }
 
 fn describe_check(cited: Citation) -> Text {
-  "{cited.name}: {cited.published.rows.with_noun("row", "rows")}, exactly as published"
+  rows = describe_rows(cited.published.rows)
+  if cited.removed_rows() == 0 { return "{cited.name}: {rows}, exactly as published" }
+  removed = cited.removed_rows().with_commas()
+  "{cited.name}: {removed} of {rows} removed by withdrawal, the rest as published"
 }
 
 pub fn merge(folder: Path) -> Report {
@@ -160,4 +173,23 @@ pub fn merge(folder: Path) -> Report {
 
   size = opened.manifest.stored_bytes()
   Report { output: "merged {describe_size(size_before)} into {describe_size(size)}\n" }
+}
+
+pub fn withdraw(folder: Path, participant: Str, even_if_absent: Bool) -> Report {
+  // If an earlier try was interrupted, opening the store removes the files that it left.
+  var opened = store.open_to_change(folder)
+  if opened.manifest.withdrawn.has(participant) {
+    return Report { output: "{participant} has already withdrawn\n" }
+  }
+
+  erased = withdrawal.withdraw(edit opened, participant, even_if_absent)
+  var output = "{participant} has withdrawn: {describe_rows(erased.rows)} erased\n"
+  for at, removed in erased.removed {
+    if removed == 0 { continue }
+    cited = opened.manifest.citations[at]
+    left = cited.remaining.rows.with_commas()
+    output.add("{cited.name}: {describe_rows(removed)} removed, {left} left\n")
+  }
+
+  Report { output }
 }

@@ -12,16 +12,17 @@ import ./store { Refused }
 data Options { store: cli.File, command: Command }
 
 type Command =
-  | init(Columns)                   // create a store in an empty folder
-  | commit(file: cli.FileOrDash)    // add or correct the rows in a CSV file
-  | delete(file: cli.FileOrDash)    // delete the rows whose keys are in a CSV file
-  | query(QueryOptions)             // print some rows as CSV
+  | init(Columns)  // create a store in an empty folder
+  | commit(file: cli.FileOrDash)  // add or correct the rows in a CSV file
+  | delete(file: cli.FileOrDash)  // delete the rows whose keys are in a CSV file
+  | query(QueryOptions)  // print some rows as CSV
   | cite(name: Text, QueryOptions)  // record a query, so that its result never changes
-  | citations                       // list what was recorded of each citation
-  | rerun(name: Text)               // print a citation's rows, once they've matched its checksum
-  | verify                          // check every citation, and every file
-  | merge                           // discard all history that no citation can see
-  | status                          // show the store's columns, commits and files
+  | citations  // list what was recorded of each citation
+  | rerun(name: Text)  // print a citation's rows, once they've matched its checksum
+  | verify  // check every citation, and every file
+  | merge  // discard all history that no citation can see
+  | withdraw(participant: Text, WithdrawOptions)  // erase a participant, even from citations
+  | status  // show the store's columns, commits and files
 
 data Columns {
   key: Text,     // the columns that identify a row, with the participant first
@@ -32,6 +33,10 @@ data QueryOptions {
   conditions: List<Text>,  // such as 'rt_ms<500'. Repeat it for rows that meet them all
   columns: Text?,          // the columns to print, if not all
   at: Commit?,             // the commit to read, if not the latest
+}
+
+data WithdrawOptions {
+  even_if_absent: Bool,  // bar the participant although none of their rows are stored
 }
 
 fn QueryOptions.selection(self) -> Selection {
@@ -66,6 +71,8 @@ fn run(folder: Path, command: Command) -> Report {
     :rerun(name) => commands.rerun(folder, name)
     :verify => commands.verify(folder)
     :merge => commands.merge(folder)
+    :withdraw(participant, options) =>
+      commands.withdraw(folder, participant, options.even_if_absent)
     :status => commands.status(folder)
   }
 }

@@ -59,7 +59,7 @@ test "a new store has its columns and no commits" with scenarios {
   with_store(() => {
     expect output_of("status")
       == "key: who,trial\nfields: arm,rt,note\nlatest commit: 0\nearliest readable commit: 0\n"
-        + "citations: 0\nsegments: 0, with 0 bytes\n"
+        + "citations: 0\nwithdrawn participants: 0\nsegments: 0, with 0 bytes\n"
   })
 }
 
@@ -244,5 +244,55 @@ test "a manifest that's restored by itself doesn't get the rows removed" with sc
     write_file("lab/manifest", backup)
     expect lab("merge") == damage_report("000001.segment")
     expect count_files_containing("sneezed") == 1
+  })
+}
+
+test "each affected citation says how many rows were withdrawn" (merges: Bool) with scenarios {
+  with_trials(() => {
+    for cite in [cite_fast, "cite all", "cite placebo --where arm=placebo"] { _ = output_of(cite) }
+    _ = output_of("delete -", "who,trial\nP1,2\n")
+    if merges { _ = output_of("merge") }
+
+    expect output_of("withdraw P1")
+      == "P1 has withdrawn: 2 rows erased\nfast: 1 row removed, 1 left\nall: 2 rows removed, 1 left\n"
+    for gone in ["drug", "calm", "sneezed"] { expect count_files_containing(gone) == 0 }
+
+    rest = "who,arm\nP2,placebo\n"
+    notice = "fast: 1 of 2 rows removed by withdrawal, the rest as published\n"
+    expect lab("rerun fast") == CommandResult { stdout: rest, stderr: notice }
+    expect output_of("verify")
+      == notice
+        + "all: 2 of 3 rows removed by withdrawal, the rest as published\n"
+        + "placebo: 1 row, exactly as published\n"
+    expect output_of("citations").contains(
+      "  sha256: {sha256_of(fast_rows)}\n  rows removed by withdrawal: 1\n"
+        + "  sha256 of the rest: {sha256_of(rest)}\n"
+    )
+  })
+}
+
+test "a withdrawn participant's rows can't come back" with scenarios {
+  with_trials(() => {
+    _ = output_of("withdraw P2")
+    expect output_of("withdraw P2") == "P2 has already withdrawn\n"
+    expect lab("commit -", header + first_rows) == refusal(`line 4: "P2" has withdrawn`)
+  })
+}
+
+test "a mistyped participant isn't taken for withdrawn" with scenarios {
+  with_trials(() => {
+    expect lab("withdraw p1")
+      == refusal(`no rows of "p1" are stored. If that id is right, add --even-if-absent`)
+    expect output_of("withdraw P3 --even-if-absent") == "P3 has withdrawn: 0 rows erased\n"
+    expect lab("commit -", header + "P3,1,drug,1,\n") == refusal(`line 2: "P3" has withdrawn`)
+  })
+}
+
+test "a withdrawal doesn't give wrong rows a new checksum" with scenarios {
+  with_trials(() => {
+    _ = output_of(cite_fast)
+    falsify_checksum()
+    expect lab("withdraw P1").exit_code == 3
+    expect lab("verify").exit_code == 3
   })
 }

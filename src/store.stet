@@ -19,6 +19,7 @@ pub data Manifest {
   segments: List<Segment> = [],  // oldest first
   next_segment: Size = 1,
   citations: List<Citation> = [],
+  withdrawn: Set<Text> = Set(),  // participants whose rows may never come back
 }
 
 Manifest is Bytes { is_saved = true }
