@@ -1,6 +1,7 @@
 // What each command does, and how its answer is worded.
 import ./batch { Outcome }
 import ./citation { Citation }
+import ./comparison { Change }
 import ./extract { Fingerprint, Tally }
 import ./filter { Condition }
 import ./history { Commit, Query }
@@ -162,6 +163,18 @@ fn describe_check(cited: Citation) -> Text {
   if cited.removed_rows() == 0 { return "{cited.name}: {rows}, exactly as published" }
   removed = cited.removed_rows().with_commas()
   "{cited.name}: {removed} of {rows} removed by withdrawal, the rest as published"
+}
+
+pub fn compare(folder: Path, name: Str) -> Report {
+  opened = store.open_to_read(folder)
+  cited = opened.manifest.citation_named(name)
+  found = comparison.compare(opened, cited)
+  counts = Change.all.map(change => "{found.counts[Int(change)].with_commas()} {change.name}")
+  span = "From commit {cited.query.commit} to {opened.manifest.head}"
+  Report {
+    output: found.differences,
+    remark: "{describe_check(cited)}\n{span}: {counts.join(", ")}",
+  }
 }
 
 pub fn merge(folder: Path) -> Report {

@@ -20,6 +20,7 @@ type Command =
   | citations  // list what was recorded of each citation
   | rerun(name: Text)  // print a citation's rows, once they've matched its checksum
   | verify  // check every citation, and every file
+  | compare(name: Text)  // print how today's data differs from a citation
   | merge  // discard all history that no citation can see
   | withdraw(participant: Text, WithdrawOptions)  // erase a participant, even from citations
   | status  // show the store's columns, commits and files
@@ -70,6 +71,7 @@ fn run(folder: Path, command: Command) -> Report {
     :citations => commands.citations(folder)
     :rerun(name) => commands.rerun(folder, name)
     :verify => commands.verify(folder)
+    :compare(name) => commands.compare(folder, name)
     :merge => commands.merge(folder)
     :withdraw(participant, options) =>
       commands.withdraw(folder, participant, options.even_if_absent)

@@ -296,3 +296,24 @@ test "a withdrawal doesn't give wrong rows a new checksum" with scenarios {
     expect lab("verify").exit_code == 3
   })
 }
+
+test "a comparison shows each kind of change" (merges: Bool) with scenarios {
+  with_trials(() => {
+    _ = output_of("commit -", header + "P3,1,drug,100,\nP4,1,drug,200,\nP5,1,drug,300,\n")
+    _ = output_of(cite_fast)
+    expect output_of("compare fast") == "change,who,trial,arm\n"
+
+    _ = output_of("commit -", "who,trial,arm,rt\nP1,1,placebo,400\nP1,2,drug,1\nP2,1,placebo,999\n")
+    _ = output_of("commit -", "who,trial,rt,note\nP4,1,201,not cited\n")
+    _ = output_of("delete -", "who,trial\nP3,1\n")
+    _ = output_of("withdraw P5")
+    if merges { _ = output_of("merge") }
+
+    expect lab("compare fast") == CommandResult {
+      stdout: "change,who,trial,arm\nwas,P1,1,drug\nnow,P1,1,placebo\nadded,P1,2,drug\n"
+        + "excluded,P2,1,placebo\ndeleted,P3,1,drug\n",
+      stderr: "fast: 1 of 5 rows removed by withdrawal, the rest as published\n"
+        + "From commit 2 to 5: 1 unchanged, 1 corrected, 1 added, 1 excluded, 1 deleted\n",
+    }
+  })
+}

@@ -1,0 +1,65 @@
+// How a citation differs from the same query of today's data.
+import ./citation { Citation }
+import ./extract { Tally }
+import ./history { Commit, History, Query }
+import ./store { Store }
+
+// `excluded` rows still exist but no longer meet the filter. `added` ones are new or meet it now.
+pub type Change = unchanged | corrected | added | excluded | deleted
+
+// `differences` is CSV. `counts` has the number of rows for each kind of change, in their order.
+pub data Comparison { differences: Text, counts: List<Size> }
+
+fn change_in(history: History, cited: Query, head: Commit) -> Change? {
+  // A row is called unchanged exactly when the citation has it, and today's answer is the same.
+  claim (result == :unchanged)
+    == (history.row(cited) is not none
+      and history.row(cited) == history.row(Query { ..cited, commit: head }))
+
+  // No row of either result is left out.
+  claim (result is none)
+    == (history.row(cited) is none and history.row(Query { ..cited, commit: head }) is none)
+
+  match (history.row(cited), history.row(Query { ..cited, commit: head })) {
+    (none, none) => none
+    (none, some(_)) => :added
+    (some(_), none) => if history.current() is none { :deleted } else { :excluded }
+    (some(was), some(now)) => if was == now { :unchanged } else { :corrected }
+  }
+}
+
+pub fn compare(store: Store, cited: Citation) -> Comparison {
+  claim if succeeds { Citation.check returned _ }
+
+  // Each line starts with the whole key, even if the citation left it out, to say which row it is.
+  schema = store.manifest.schema
+  columns = schema.key_columns() + cited.query.columns.filter(column => column is :field(_))
+  then = Query { ..cited.query, columns }
+  today = Query { ..then, commit: store.manifest.head }
+
+  var differences = "change,{extract.header_line(schema, then)}"
+  var counts = List<Size>.filled(Change.all.size, 0)
+  var tally = Tally.new(schema, cited.query)
+  store.scan(history => {
+    tally.add(history)
+    change = change_in(history, cited.query, today.commit) else return
+    counts[Int(change)] += 1
+    match change {
+      :unchanged => {}
+      :corrected => {
+        differences.add(labeled_line("was", history, then))
+        differences.add(labeled_line("now", history, today))
+      }
+      :added => differences.add(labeled_line(change.name, history, today))
+      :excluded | :deleted => differences.add(labeled_line(change.name, history, then))
+    }
+  })
+
+  cited.check(tally.fingerprint())
+  Comparison { differences, counts }
+}
+
+fn labeled_line(label: Str, history: History, query: Query) -> Text {
+  cells = history.row(query) else panic("the choice of columns doesn't affect which rows are seen")
+  "{label},{extract.row_line(cells)}"
+}
