@@ -1,4 +1,5 @@
 // What each command does, and how its answer is worded.
+import unicode
 import ./batch { Outcome }
 import ./citation { Citation }
 import ./comparison { Change }
@@ -7,6 +8,7 @@ import ./filter { Condition }
 import ./history { Commit, Query }
 import ./retention
 import ./schema { Key, Schema }
+import ./space
 import ./store { Manifest, Refused, Store }
 import ./withdrawal
 
@@ -100,7 +102,7 @@ pub fn cite(folder: Path, name: Str, selection: Selection) -> Report {
 
   var opened = store.open_to_change(folder)
   var manifest = opened.manifest
-  if manifest.citations.any(each => each.name == name) {
+  if manifest.retracted.has(name) or manifest.citations.any(each => each.name == name) {
     fail Refused { reason: "the name \"{name}\" has been used" }
   }
 
@@ -175,6 +177,37 @@ pub fn compare(folder: Path, name: Str) -> Report {
     output: found.differences,
     remark: "{describe_check(cited)}\n{span}: {counts.join(", ")}",
   }
+}
+
+pub fn show_space(folder: Path) -> Report {
+  opened = store.open_to_read(folder)
+  usage = space.measure(opened)
+  var holders: List<List<Text>> = [["citation", "commit", "rows", "withdrawn", "bytes held alone"]]
+  for at, cited in opened.manifest.citations {
+    figures = [cited.query.commit, cited.remaining.rows, cited.removed_rows(), usage.alone[at]]
+    holders.push([cited.name] + figures.map(figure => figure.with_commas()))
+  }
+
+  stored = opened.manifest.stored_bytes()
+  totals: List<List<Text>> = [
+    ["today's data", usage.today.with_commas()],
+    ["kept for citations", (usage.merged - usage.today).with_commas()],
+    ["a merge would free", (stored - usage.merged).with_commas()],
+    ["bytes in segments", stored.with_commas()],
+  ]
+
+  holder_table = unicode.format_table(holders, [:left, :right, :right, :right, :right])
+  Report { output: "{holder_table}\n{unicode.format_table(totals, [:left, :right])}" }
+}
+
+pub fn retract(folder: Path, name: Str) -> Report {
+  var opened = store.open_to_change(folder)
+  var manifest = opened.manifest
+  _ = manifest.citation_named(name)
+  manifest.citations.retain(each => each.name != name)
+  manifest.retracted.add(name)
+  opened.publish(manifest)
+  Report { output: "{name} is retracted, and the next merge discards what it alone held\n" }
 }
 
 pub fn merge(folder: Path) -> Report {

@@ -21,6 +21,8 @@ type Command =
   | rerun(name: Text)  // print a citation's rows, once they've matched its checksum
   | verify  // check every citation, and every file
   | compare(name: Text)  // print how today's data differs from a citation
+  | space  // show how many bytes each citation alone is holding
+  | retract(name: Text)  // give up a citation for good
   | merge  // discard all history that no citation can see
   | withdraw(participant: Text, WithdrawOptions)  // erase a participant, even from citations
   | status  // show the store's columns, commits and files
@@ -72,6 +74,8 @@ fn run(folder: Path, command: Command) -> Report {
     :rerun(name) => commands.rerun(folder, name)
     :verify => commands.verify(folder)
     :compare(name) => commands.compare(folder, name)
+    :space => commands.show_space(folder)
+    :retract(name) => commands.retract(folder, name)
     :merge => commands.merge(folder)
     :withdraw(participant, options) =>
       commands.withdraw(folder, participant, options.even_if_absent)

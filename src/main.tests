@@ -317,3 +317,34 @@ test "a comparison shows each kind of change" (merges: Bool) with scenarios {
     }
   })
 }
+
+test "what two citations share, neither holds alone" with scenarios {
+  with_trials(() => {
+    _ = output_of("cite arms --where who=P1 --columns arm")
+    _ = output_of("cite notes --where who=P1 --columns arm,note")
+    _ = output_of("commit -", "who,trial,rt\nP1,1,1\nP1,2,2\nP2,1,3\n")
+
+    // Only "calm" and "sneezed" are needed by one citation and not the other.
+    expect output_of("space") == """
+      citation  commit  rows  withdrawn  bytes held alone
+      arms           1     2          0                 0
+      notes          1     2          0                11
+
+      today's data        108
+      kept for citations   31
+      a merge would free   83
+      bytes in segments   222
+
+      """
+  })
+}
+
+test "a retracted name never means anything again" with scenarios {
+  with_trials(() => {
+    _ = output_of(cite_fast)
+    _ = output_of("retract fast")
+    expect output_of("citations") == ""
+    expect lab(each("rerun fast", "retract fast")) == refusal(`"fast" has been retracted`)
+    expect lab(cite_fast) == refusal(`the name "fast" has been used`)
+  })
+}

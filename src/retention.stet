@@ -93,6 +93,6 @@ fn trim(key: [Text], version: Version, pins: [Query]) -> Version? {
 }
 
 // A rerun applies the filter again, so it needs the filter's fields as well as the chosen ones.
-fn reads_field(query: Query, at: Size) -> Bool {
+pub fn reads_field(query: Query, at: Size) -> Bool {
   query.columns.has(:field(at)) or query.conditions.any(each => each.column == :field(at))
 }

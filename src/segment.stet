@@ -30,6 +30,8 @@ pub fn Segment.size(self) -> Size {
   if @blocks.last() is some(last) { last.offset + last.size } else { 0 }
 }
 
+pub fn stored_size(history: History) -> Size { bytes.encode(history).size }
+
 // Saves the histories that `fill` passes on, which have to be in key order. The file and its name
 // are durable when this returns.
 pub fn write<E>(

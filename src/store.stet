@@ -19,12 +19,14 @@ pub data Manifest {
   segments: List<Segment> = [],  // oldest first
   next_segment: Size = 1,
   citations: List<Citation> = [],
+  retracted: Set<Text> = Set(),  // names that may never mean anything else
   withdrawn: Set<Text> = Set(),  // participants whose rows may never come back
 }
 
 Manifest is Bytes { is_saved = true }
 
 pub fn Manifest.citation_named(self, name: Str) -> Citation {
+  if @retracted.has(name) { fail Refused { reason: "\"{name}\" has been retracted" } }
   @citations.first_where(each => each.name == name)
     else fail Refused { reason: "there's no citation \"{name}\"" }
 }
