@@ -87,7 +87,7 @@ fn report_error(exit_code: u8, message: Str) -> u8 {
   io.report(exit_code, "extracts: {system.unquoted_line(message)}")
 }
 
-fn main() -> u8 {
+pub fn main() -> u8 {
   options = cli.read<Options>("extracts") catch e { return cli.report(e) }
   report = run(options.store.path(), options.command) catch failure {
     exit_code = match failure {
