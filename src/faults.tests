@@ -1,0 +1,66 @@
+// Kills the real main, cuts its power, fails its disk and runs it beside itself.
+import server/scenarios {
+  check_all_or_nothing, check_concurrent, count_files_containing, remove_file, run_command,
+}
+import ./main
+
+const files: [(Str, [u8])] = [
+  ("first.csv", "who,trial,rt,note\nP1,1,400,private\nP2,1,650,late\nP3,1,300,\n"),
+  ("second.csv", "who,trial,rt\nP1,1,900\nP2,1,450\n"),
+  ("third.csv", "who,trial,rt\nP1,1,410\n"),
+]
+
+// A store with two segments, a citation that holds an old version, and one that nothing holds.
+fn with_study(scene: fn()) {
+  scenarios.run(main.main, autostart: false, files: files, () => {
+    for command in [
+      "init --key who,trial --fields rt,note",
+      "commit first.csv",
+      "cite fast --where 'rt<500'",
+      "commit second.csv",
+    ] {
+      expect run_command("lab {command}").exit_code == 0
+    }
+
+    scene()
+  })
+}
+
+const reads: List<Text> = ["lab status", "lab query", "lab citations", "lab verify"]
+
+table Command | arguments: Str {
+  commit      | "lab commit third.csv"
+  delete      | "lab delete third.csv"
+  cite        | "lab cite all"
+  merge       | "lab merge"
+  withdraw    | "lab withdraw P1"
+  retract     | "lab retract fast"
+  rerun       | "lab rerun fast"
+}
+
+test "whatever fails, a command happens completely or not at all" with scenarios {
+  command = each(Command.all.filter(each => each is not :rerun))
+  with_study(() => check_all_or_nothing(command.arguments, reads: reads))
+}
+
+test "whatever fails, a store is created completely or not at all" with scenarios {
+  scenarios.run(main.main, autostart: false, () => {
+    check_all_or_nothing("lab init --key who --fields rt", reads: ["lab status"])
+  })
+}
+
+test "two commands at once act as if one ran after the other" (first: Command, second: Command)
+    with scenarios {
+  with_study(() => check_concurrent(first.arguments, second.arguments, reads: reads))
+}
+
+test "once a withdrawal succeeds, no failed command has left a copy of the rows" with scenarios {
+  command = each(Command.merge, Command.withdraw)
+  with_study(() => {
+    remove_file("first.csv")  // The lab's own copy isn't the store's to erase.
+    simulate(() => { _ = run_command(command.arguments) })
+    expect run_command("lab withdraw P1").exit_code == 0
+    expect count_files_containing("private") == 0
+    expect run_command("lab rerun fast").stdout == "who,trial,rt,note\nP3,1,300,\n"
+  })
+}
