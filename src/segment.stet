@@ -42,16 +42,24 @@ pub fn write<E>(
   fill: fn(fn(History) fails io.Error) fails E | io.Error,
 ) -> Segment {
   var segment = Segment { number, commit, blocks: [] }
-  file = io.create_new("{folder}/{segment.file_name()}", replacing: none)
+  path: Path = "{folder}/{segment.file_name()}"
+  file = io.create_new(path, replacing: none)
   var block = List<u8>(), last_key = List<Text>()
-  fill(history => {
-    if block.size >= block_size { segment.add_block(file, edit block, last_key) }
-    bytes.encode_to(history, edit block)
-    last_key = history.key
-  })
+  {
+    fill(history => {
+      if block.size >= block_size { segment.add_block(file, edit block, last_key) }
+      bytes.encode_to(history, edit block)
+      last_key = history.key
+    })
 
-  if not block.is_empty() { segment.add_block(file, edit block, last_key) }
-  file.sync()
+    if not block.is_empty() { segment.add_block(file, edit block, last_key) }
+    file.sync()
+  } catch failure {
+    // This gives a full disk its space back. If it fails too, the next change removes the file.
+    io.remove(path) catch _ {}
+    fail failure
+  }
+
   io.sync(folder)
   segment
 }

@@ -70,3 +70,13 @@ test "any changed or missing byte is reported" (position: u8, is_cut: Bool) {
   if is_cut { Fs.files[path].truncate(at) } else { Fs.files[path][at] ^= 1 }
   expect scan("store", [segment], _ => {}) fails Damaged { .. }
 }
+
+test "a write that fills the disk leaves no file" {
+  Fs.free_bytes = 40
+  expect write_commit(1, Map.of_pairs([(1, 10), (2, 20), (3, 30)]), 1) fails io.Error {
+    reason: :full,
+    ..,
+  }
+
+  expect io.list_names("store").is_empty()
+}
