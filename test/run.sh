@@ -23,3 +23,47 @@ expect_exit 2 init
 expect_exit 0 init --key participant,trial --fields condition,rt_ms,note
 expect_exit 0 status
 expect_text out 'latest commit: 0'
+
+cat > trials.csv <<'END'
+participant,trial,condition,rt_ms,note
+P1,1,drug,412,hummed
+P1,2,drug,655,sneezed
+P2,1,placebo,480,"late, sorry"
+END
+expect_exit 0 commit trials.csv
+expect_exit 0 cite paper --where 'rt_ms<500' --columns participant,rt_ms
+mv out citation
+
+printf 'participant,trial,rt_ms\nP1,1,512\n' | expect_exit 0 commit -
+expect_exit 0 query --where trial=2
+mv out second_trials.csv
+expect_exit 0 delete second_trials.csv
+expect_exit 0 merge
+
+# Anyone can check a rerun against the published checksum.
+expect_exit 0 rerun paper
+printf 'participant,rt_ms\nP1,412\nP2,480\n' | diff - out
+expect_text citation "sha256: $(sha256sum < out | cut -d ' ' -f 1)"
+expect_exit 0 compare paper
+expect_text out 'excluded,P1,1,412'
+
+expect_exit 0 withdraw P1
+expect_text out 'paper: 1 row removed, 1 left'
+if cat lab/* | grep -qE 'hummed|sneezed|drug'; then
+  echo "P1's rows are still in the store"
+  exit 1
+fi
+
+# Writers that start together all get their commits in, and a scan needs few open files.
+for trial in $(seq 2 101); do
+  printf 'participant,trial,condition,rt_ms,note\nP2,%s,placebo,300,\n' "$trial" |
+    "$PROGRAM" lab commit - > /dev/null &
+done
+wait
+(ulimit -n 32; expect_exit 0 query --columns trial)
+(echo trial; seq 1 101) | diff - out
+
+for segment in lab/*.segment; do printf X | dd of="$segment" conv=notrunc 2> /dev/null; done
+expect_exit 3 rerun paper
+expect_text err 'is damaged'
+test ! -s out
