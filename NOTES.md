@@ -21,3 +21,26 @@
 5. The space that a citation is said to hold alone is what giving it up would free.
 6. A command happens completely or not at all, even if the power fails or another runs beside it.
 7. Damaged data is reported, and is never printed as a result.
+
+## Other rules that a user would notice
+- A store has one table, and its columns are fixed when it's created. Every cell is text.
+- A key can't be corrected. To move a row to another participant, delete it and add it again. The
+  old one still belongs to the first participant, in any citation that has it.
+- Keys are compared exactly, so `p1` isn't `P1`. A key's cell can't be empty, or have a space at
+  either end.
+- Rows come in key order, with shorter cells first, so trial 2 is before trial 10.
+- One bad line refuses a whole file: a repeated key, a new row that lacks a column, a row of a
+  withdrawn participant, or a row to delete that isn't there.
+- A file that changes nothing makes no commit. Nor do citing, merging, retracting and withdrawing.
+- A citation's name is one word, and is never used twice.
+- Withdrawing a participant who has no stored rows is refused as a likely typo, unless
+  `--even-if-absent` is given. Withdrawing one again succeeds.
+- A withdrawal that was interrupted may leave old files, until it or any other change is run again.
+- A withdrawal removes the store's files. It can't reach backups, the lab's CSV files, a mention in
+  someone else's row, or blocks that the disk has freed.
+- A citation made after a withdrawal never had those rows, even if it's of an earlier commit.
+- A citation that fails its checksum blocks merges and withdrawals, until the store is restored or
+  the citation is retracted.
+- Commands wait for each other, except that several can read at once.
+- CSV is printed exactly as stored, with no guard against a spreadsheet's formulas, since the
+  checksum covers it.
