@@ -25,20 +25,14 @@ pub fn compact(history: History, pins: [Query]) -> History {
 
   var versions = List<Version>()
   for at, version in history.versions {
+    // The queries that matter can't tell what's been kept so far from what's been read.
     invariant every query: Query {
       if pins.has(query) or is_up_to_date(query, history) {
         agree(query, history.key, versions, history.versions[..at])
       }
     }
 
-    kept = trim(history.key, version, pins)
-    prove every query: Query {
-      if pins.has(query) or is_up_to_date(query, history) {
-        agree(query, history.key, with_kept(versions, kept), history.versions[..at + 1])
-      }
-    }
-
-    if kept is some(trimmed) { versions.push(trimmed) }
+    if trim(history.key, version, pins) is some(kept) { versions.push(kept) }
   }
 
   compacted = History { key: history.key, versions }

@@ -1,10 +1,6 @@
 // The lemmas behind `compact`'s claims.
 part of retention
 
-spec fn with_kept(versions: [Version], kept: Version?) -> [Version] {
-  if kept is some(version) { versions + [version] } else { versions }
-}
-
 spec fn same_cells(query: Query, key: [Text], a: Version, b: Version) -> Bool {
   every column in query.columns { a.cell(key, column) == b.cell(key, column) }
 }
