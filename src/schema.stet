@@ -40,6 +40,13 @@ pub fn Schema.new(key: Key, fields: [Text]) -> Schema {
 
 pub fn Schema.names(self) -> List<Text> { @key + @fields }
 
+pub fn Schema.has(self, column: Column) -> Bool {
+  match column {
+    :key(at) => at < @key.size
+    :field(at) => at < @fields.size
+  }
+}
+
 pub fn Schema.name_of(self, column: Column) -> Text {
   match column {
     :key(at) => @key[at]

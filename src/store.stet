@@ -156,5 +156,17 @@ fn save_manifest(folder: Path, manifest: Manifest) {
 
 fn decode_manifest(contents: [u8]) -> Manifest? {
   if (try contents.le32(0)) != crc.crc32c(0, contents[4..]) { return none }
-  bytes.try_decode<Manifest>(contents[4..])
+  manifest = try bytes.try_decode<Manifest>(contents[4..])
+  if manifest.fits_schema() { manifest } else { none }
+}
+
+// A sound CRC only shows that these are the bytes that somebody wrote.
+fn Manifest.fits_schema(self) -> Bool {
+  has_known_columns = @citations.all(cited => {
+    cited.query.columns.all(column => @schema.has(column))
+      and cited.query.conditions.all(condition => @schema.has(condition.column))
+  })
+
+  has_known_columns
+    and @segments.all(each => each.blocks.all(block => block.last_key.size == @schema.key.size))
 }
