@@ -55,6 +55,9 @@ type Step =
   | withdraw(who: Small)
   | retract(paper: u8)
 
+// Every paper and note is checked after every step, so the cost grows as the square of this.
+type Steps = List<Step> where it.size <= 30
+
 type Study {
   tables: List<List<Row>> = [[]],  // one for each commit since the last merge
   head: Int = 0,
@@ -216,7 +219,7 @@ fn run_study(steps: [Step]) {
   })
 }
 
-test "any study agrees with the model" (steps: List<Step>) with scenarios { run_study(steps) }
+test "any study agrees with the model" (steps: Steps) with scenarios { run_study(steps) }
 
 // Generated steps withdraw everyone early, so these studies mostly write, cite and merge.
 test "a long study agrees with the model" with scenarios {
