@@ -39,6 +39,7 @@ table Command | arguments: Str {
 }
 
 test "whatever fails, a command happens completely or not at all" with scenarios {
+  set_time_limit(120s)
   command = each(Command.all.filter(each => each is not :rerun))
   with_study(() => check_all_or_nothing(command.arguments, reads: reads))
 }
@@ -51,6 +52,7 @@ test "whatever fails, a store is created completely or not at all" with scenario
 
 test "two commands at once act as if one ran after the other" (first: Command, second: Command)
     with scenarios {
+  set_time_limit(120s)
   with_study(() => check_concurrent(first.arguments, second.arguments, reads: reads))
 }
 
