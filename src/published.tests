@@ -1,0 +1,73 @@
+// Reruns the citations in a store that the version of January 2027 wrote. If one of these fails,
+// the change would break papers that are already published, so mend the code and not the fixture.
+import server/scenarios { CommandResult, run_command, write_file }
+import ./main
+
+const store_files = embed "../fixtures/2027-01/"
+const listing: Str = embed "../fixtures/2027-01-citations.txt"
+
+// These rows were worked out by hand, from fixtures/write_store.sh.
+const papers: [(Str, Str)] = [
+  (
+    "fast",
+    "who,trial,rt\nP1,1,412\nP1,4,+412\nP1,5,0412\nP1,6,412.\nP1,7,.5\nP1,8,4E+2\nP1,9,-0\nP1,10,499.99999999999999999999\n",
+  ),
+  (
+    "notes",
+    "note\ncalm\n\"late, sorry\"\n\"said \"\"stop\"\"\"\n\"two\nlines\"\n=1+1\n\"\\.\"\n padded \ncafé\n\"\"\nlast\n",
+  ),
+  ("people", "who\nP1\nP2\nQ1\np1\n007\nP10\nPé\n"),
+  ("borderline", "rt,trial\n500,1\n500.0,2\n5e2,3\n"),
+  ("slow", "rt\n900\n500.00000000000000000001\n1e400\n"),
+  ("spelled", "who,trial,arm,rt,note\nP2,1,Drug,500,\n"),
+  ("untreated", "trial,arm\n1,Drug\n2,drug \n11,\n"),
+  ("nobody", "who,trial,arm,rt,note\n"),
+  ("before_latecomers", "who\nP1\nP2\n"),
+]
+
+fn with_old_store(scene: fn()) {
+  scenarios.run(main.main, autostart: false, () => {
+    for (name, contents) in store_files { write_file("lab/{name}", contents) }
+    scene()
+  })
+}
+
+fn output_of(arguments: Str, input: Str = "") -> Text {
+  ran = run_command("lab {arguments}", input: input)
+  expect ran is CommandResult { exit_code: 0, .. }
+  ran.stdout
+}
+
+fn expect_papers_as_published() {
+  for (name, rows) in papers { expect output_of("rerun {name}") == rows }
+  expect output_of("citations") == listing
+}
+
+test "an old store's citations return what was published" with scenarios {
+  with_old_store(() => expect_papers_as_published())
+}
+
+test "an old store's citations outlast this version's corrections and merges" with scenarios {
+  with_old_store(() => {
+    expect output_of("commit -", "who,trial,rt\nP1,4,999\nP2,11,1\nPé,1,1\nP10,1,1\n")
+      == "commit 11: 0 added, 4 corrected, 0 deleted\n"
+    today = output_of("query")
+    _ = output_of("merge")
+    expect output_of("query") == today
+    expect_papers_as_published()
+  })
+}
+
+test "an old store remembers its merge, its retraction and its withdrawal" with scenarios {
+  with_old_store(() => {
+    expect run_command("lab query --at 2").stderr
+      == "extracts: before commit 3, only citations have been kept\n"
+    expect run_command("lab cite mistake").stderr
+      == "extracts: the name \"mistake\" has been used\n"
+    expect output_of("withdraw P3") == "P3 has already withdrawn\n"
+
+    _ = output_of("withdraw P1")
+    expect run_command("lab rerun fast").stderr
+      == "fast: 9 of 9 rows removed by withdrawal, the rest as published\n"
+  })
+}
