@@ -297,6 +297,32 @@ test "a withdrawal doesn't give wrong rows a new checksum" with scenarios {
   })
 }
 
+test "one citation that fails its checksum is noticed among sound ones" with scenarios {
+  var cites: List<Text> = ["cite all", "cite people --columns who"]
+  var verdicts: List<Text> = [
+    "all: 3 rows, exactly as published\n",
+    "people: 3 rows, exactly as published\n",
+  ]
+
+  position = each(0..=2)
+  message = "fast: the stored rows don't match the citation's checksum\n"
+  cites.insert(position, cite_fast)
+  verdicts.insert(position, message)
+  with_trials(() => {
+    for cite in cites { _ = output_of(cite) }
+    _ = output_of("delete -", header + first_rows)
+    falsify_checksum()
+    manifest = read_file_bytes("lab/manifest")
+
+    expect lab(each("merge", "withdraw P1", "withdraw P9 --even-if-absent", "compare fast"))
+      == CommandResult { exit_code: 3, stderr: "extracts: {message}" }
+    expect read_file_bytes("lab/manifest") == manifest
+    expect lab("verify") == CommandResult { exit_code: 3, stdout: verdicts.join("") }
+
+    for command in ["retract fast", "merge", "withdraw P1", "verify"] { _ = output_of(command) }
+  })
+}
+
 test "a comparison shows each kind of change" (merges: Bool) with scenarios {
   with_trials(() => {
     _ = output_of("commit -", header + "P3,1,drug,100,\nP4,1,drug,200,\nP5,1,drug,300,\n")

@@ -94,6 +94,8 @@ pub fn Store.fingerprints(self, queries: [Query]) -> List<Fingerprint> {
 
 // Runs all the queries in one scan.
 fn fingerprints_in(folder: Path, manifest: Manifest, queries: [Query]) -> List<Fingerprint> {
+  claim if succeeds { result.size == queries.size }
+
   var tallies = queries.map(query => Tally.new(manifest.schema, query))
   segment.scan(
     folder,
@@ -122,6 +124,15 @@ pub fn Store.rewrite(edit self, take planned: Manifest, keep: fn(History) -> His
 }
 
 fn check_citations(folder: Path, manifest: Manifest) {
+  // Every citation's query is run on that manifest's files, and gives the recorded checksum.
+  claim if succeeds {
+    any fingerprints_in(_, read, queries) returned found {
+      identical(read, manifest)
+        and queries == manifest.citations.map(cited => cited.query)
+        and found == manifest.citations.map(cited => cited.remaining)
+    }
+  }
+
   for at, found in fingerprints_in(folder, manifest, manifest.cited_queries()) {
     manifest.citations[at].check(found)
   }

@@ -1,4 +1,5 @@
 import system { FakeDisk }
+import ./batch
 
 with Fs, Disk, FileInfo, FileControl = FakeDisk.new()
 
@@ -9,4 +10,31 @@ test "a manifest that cites a column that isn't there is damaged, whatever its C
   io.make_folders("lab")
   save_manifest("lab", Manifest { schema: Schema.new(["who"], ["rt"]), citations: [cited] })
   expect open_to_read("lab") fails Damaged { file_name: "manifest" }
+}
+
+test "a rewrite that spoils just one citation is never published" {
+  create("lab", Schema.new(["who"], ["a", "b", "c"]))
+  var opened = open_to_change("lab")
+  _ = batch.commit_rows(edit opened, "who,a,b,c\nP1,1,2,3\n")
+  var manifest = opened.manifest
+  for field in 0..3 {
+    query = Query { conditions: [], columns: [:field(field)], commit: 1 }
+    published = opened.fingerprints([query])[0]
+    manifest.citations.push(Citation {
+      name: "paper{field}",
+      query,
+      published,
+      remaining: published,
+    })
+  }
+
+  opened.publish(manifest)
+  field = each(0..3)
+  expect opened.rewrite(manifest, history => spoil(history, field)) fails citation.Mismatch { .. }
+  expect decode_manifest(io.read("lab/manifest")) == manifest
+}
+
+fn spoil(take history: History, field: Int) -> History {
+  history.versions[0].fields[field] = "wrong"
+  history
 }

@@ -1,4 +1,5 @@
 // Erases a participant from every commit and every citation. All other history is kept.
+import ./citation { Citation }
 import ./extract { Tally }
 import ./history { History, Query }
 import ./store { Refused, Store }
@@ -7,6 +8,11 @@ import ./store { Refused, Store }
 pub data Erased { rows: Size, removed: List<Size> }
 
 pub fn withdraw(edit store: Store, participant: Str, even_if_absent: Bool) -> Erased {
+  // No citation gets a new checksum until every one has matched its old one.
+  claim before Store.rewrite(_, _, _) {
+    every cited in (old store).manifest.citations { Citation.check(cited) returned _ }
+  }
+
   var planned = store.manifest
   var whole = planned.cited_queries().map(query => Tally.new(planned.schema, query))
   var rest = copy whole
