@@ -46,6 +46,8 @@ pub fn Condition.describe(self, schema: Schema) -> Text {
 // `=` and `!=` compare text. The others compare exact numbers, and accept no other cell. Saved
 // citations depend on these answers, so they can never change.
 pub fn Condition.accepts(self, cell: Str) -> Bool {
+  claim result == is_true_of(self, cell)
+
   match @operator {
     :equal => cell == @value
     :unequal => cell != @value
@@ -58,4 +60,26 @@ pub fn Condition.accepts(self, cell: Str) -> Bool {
 
 fn compare_numbers(a: Str, b: Str) -> Int? {
   (try Unbounded.read(a)).compare(try Unbounded.read(b))
+}
+
+// What a condition means. The cell is taken exactly as it's stored, so " 412" isn't a number.
+pub spec fn is_true_of(condition: Condition, cell: Str) -> Bool {
+  match (condition.operator, Unbounded.read(cell), Unbounded.read(condition.value)) {
+    (:equal, _, _) => cell == condition.value
+    (:unequal, _, _) => cell != condition.value
+    (_, none, _) | (_, _, none) => false
+    (:below, some(number), some(limit)) => number.compare(limit) < 0
+    (:at_most, some(number), some(limit)) => number.compare(limit) <= 0
+    (:above, some(number), some(limit)) => number.compare(limit) > 0
+    (:at_least, some(number), some(limit)) => number.compare(limit) >= 0
+  }
+}
+
+// A paper that splits its sample at a limit counts each number once, and any other cell not at all.
+pub proof fn opposites_split_the_numbers(low: Condition, high: Condition, cell: Str) {
+  require (low.operator, high.operator) is (:below, :at_least) | (:at_most, :above)
+  require low.value == high.value, Unbounded.read(low.value) is not none
+
+  claim not (low.accepts(cell) and high.accepts(cell))
+  claim (low.accepts(cell) or high.accepts(cell)) == (Unbounded.read(cell) is not none)
 }

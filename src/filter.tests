@@ -1,5 +1,7 @@
 import ./schema { ColumnError }
 
+type Shift = Int where 0 <= it <= 3
+
 fn trials() -> Schema { Schema { key: ["who"], fields: ["rt"] } }
 
 fn accepts(condition: Str, cell: Str) -> Bool { Condition.parse(condition, trials()).accepts(cell) }
@@ -21,6 +23,15 @@ test "numbers compare exactly, however they're written" {
 
 test "a cell that isn't a number is neither above nor below one" {
   expect not accepts("rt {each("<", "<=", ">", ">=")} 5", each("", "NA", "NaN", "Inf", "4 ms"))
+}
+
+test "a space makes a cell another text, and no number" {
+  expect not accepts("rt {each("=", "<=", ">=")} 412", each(" 412", "412 "))
+}
+
+test "decimals compare by value, whatever their exponents" (cell: i8, limit: i8, shift: Shift) {
+  expect accepts("rt < {limit}e-3", "{cell}e-{shift}") == (cell * 10.pow(3 - shift) < limit)
+  expect accepts("rt > {limit}e-3", "{cell}.0e-{shift}") == (cell * 10.pow(3 - shift) > limit)
 }
 
 test "a value may be empty, or look like an operator" {

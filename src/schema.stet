@@ -61,6 +61,9 @@ pub fn Schema.columns(self) -> List<Column> {
 }
 
 pub fn Schema.column_named(self, name: Str) -> Column {
+  claim succeeds == (@key.any(each => each == name) or @fields.any(each => each == name))
+  claim if succeeds { @has(result) and @name_of(result) == name }
+
   if @key.find_where(each => each == name) is some(at) { return :key(at) }
   :field(@fields.find_where(each => each == name) else fail ColumnError.unknown(name))
 }
