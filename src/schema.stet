@@ -84,6 +84,12 @@ pub fn Schema.columns_named(self, names: [Text]) -> List<Column> {
 pub fn key_precedes(a: [Text], b: [Text]) -> Bool {
   require a.size == b.size
 
+  // The first cell that differs decides, by its size in bytes and then by the bytes themselves.
+  claim result == any at in 0..a.size {
+    (every earlier in 0..at { a[earlier] == b[earlier] })
+      and (a[at].size < b[at].size or (a[at].size == b[at].size and a[at] < b[at]))
+  }
+
   for at, cell in a {
     if cell.size != b[at].size { return cell.size < b[at].size }
     if cell != b[at] { return cell < b[at] }
@@ -94,6 +100,7 @@ pub fn key_precedes(a: [Text], b: [Text]) -> Bool {
 
 expect key_precedes(["P2", "9"], ["P10", "1"])
 expect key_precedes(["P2", "9"], ["P2", "10"])
+expect key_precedes(["P10"], ["Pé"])
 expect not key_precedes(["P2", "9"], ["P2", "9"])
 
 test "of two different keys, exactly one comes first" (a: (Text, Text), b: (Text, Text)) {
