@@ -20,6 +20,20 @@ fn change_in(history: History, cited: Query, head: Commit) -> Change? {
   claim (result is none)
     == (history.row(cited) is none and history.row(Query { ..cited, commit: head }) is none)
 
+  // A corrected row is in both results, with other cells, and an added one is only in today's.
+  spec was_in = history.is_in(cited)
+  spec is_in = history.is_in(Query { ..cited, commit: head })
+  claim (result == :corrected)
+    == (was_in and is_in and history.row(cited) != history.row(Query { ..cited, commit: head }))
+  claim (result == :added) == (is_in and not was_in)
+
+  // One that's only in the citation is excluded if today's table still has it, and else deleted.
+  spec exists = any version in history.versions { version.is_alive_at(head) }
+  claim if history.is_sound_at(head) {
+    (result == :excluded) == (was_in and not is_in and exists)
+      and (result == :deleted) == (was_in and not exists)
+  }
+
   match (history.row(cited), history.row(Query { ..cited, commit: head })) {
     (none, none) => none
     (none, some(_)) => :added
