@@ -23,6 +23,8 @@ pub fn compact(history: History, pins: [Query]) -> History {
   // No old version or field is kept that no citation needs.
   claim every version in result.versions { is_all_needed(history.key, version, pins) }
 
+  claim result.versions == history.versions.filter_map(each => needed_part(history.key, each, pins))
+
   var versions = List<Version>()
   for at, version in history.versions {
     // The queries that matter can't tell what's been kept so far from what's been read.
@@ -61,12 +63,32 @@ spec fn is_all_needed(key: [Text], version: Version, pins: [Query]) -> Bool {
   }
 }
 
+// What has to be kept of a version, which is none if it can go.
+spec fn needed_part(key: [Text], version: Version, pins: [Query]) -> Version? {
+  if version.until is none { return version }
+  if not is_seen(key, version, pins) { return none }
+  fields = range_list(0, version.fields.size).map(at => {
+    if is_read(key, version, at, pins) { version.fields[at] } else { none }
+  })
+
+  Version { ..version, fields }
+}
+
+spec fn is_seen(key: [Text], version: Version, pins: [Query]) -> Bool {
+  any pin in pins { pin.sees(key, version) }
+}
+
+spec fn is_read(key: [Text], version: Version, field: Int, pins: [Query]) -> Bool {
+  any pin in pins { pin.sees(key, version) and names_field(pin, field) }
+}
+
 spec fn names_field(query: Query, at: Int) -> Bool {
   (any column in query.columns { column is :field(field) and field == at })
     or any condition in query.conditions { condition.column is :field(field) and field == at }
 }
 
 fn trim(key: [Text], version: Version, pins: [Query]) -> Version? {
+  claim result == needed_part(key, version, pins)
   claim if version.until is none { result == version }
   claim every query: Query {
     if result is some(kept) and query.sees(key, kept) { query.sees(key, version) }
@@ -89,4 +111,21 @@ fn trim(key: [Text], version: Version, pins: [Query]) -> Version? {
 // A rerun applies the filter again, so it needs the filter's fields as well as the chosen ones.
 pub fn reads_field(query: Query, at: Size) -> Bool {
   query.columns.has(:field(at)) or query.conditions.any(each => each.column == :field(at))
+}
+
+// The pin at `at` is the only one that sees this old version, or that reads one of its fields.
+pub spec fn holds_alone(key: [Text], version: Version, pins: [Query], at: Int) -> Bool {
+  if version.until is none { return false }
+  sees_alone(key, version, pins, at)
+    or any field in 0..version.fields.size { reads_alone(key, version, field, pins, at) }
+}
+
+pub spec fn sees_alone(key: [Text], version: Version, pins: [Query], at: Int) -> Bool {
+  every each, pin in pins { pin.sees(key, version) == (each == at) }
+}
+
+pub spec fn reads_alone(key: [Text], version: Version, field: Int, pins: [Query], at: Int) -> Bool {
+  every each, pin in pins {
+    (pin.sees(key, version) and names_field(pin, field)) == (each == at)
+  }
 }

@@ -23,3 +23,20 @@ proof fn same_row(query: Query, a: History, b: History) {
   require a.key == b.key, agree(query, a.key, a.versions, b.versions)
   claim a.row(query) == b.row(query)
 }
+
+proof fn same_part(key: [Text], version: Version, pins: [Query], at: Int) {
+  require 0 <= at < pins.size, not holds_alone(key, version, pins, at)
+  claim needed_part(key, version, pins.without(at)) == needed_part(key, version, pins)
+}
+
+pub proof fn frees_nothing(history: History, pins: [Query], at: Int) {
+  require 0 <= at < pins.size
+  require every version in history.versions { not holds_alone(history.key, version, pins, at) }
+  claim compact(history, pins.without(at)) == compact(history, pins)
+
+  prove every version in history.versions {
+    needed_part(history.key, version, pins.without(at)) == needed_part(history.key, version, pins)
+  } by {
+    same_part(history.key, version, pins, at)
+  }
+}

@@ -1,7 +1,7 @@
 // What the stored bytes are kept for. Each figure comes from running the merge's own rule and
 // measuring what it would write, so it's exact.
-import ./history { History, Query }
-import ./retention
+import ./history { History, Query, Version }
+import ./retention { holds_alone, reads_alone, sees_alone }
 import ./segment
 import ./store { Store }
 
@@ -15,16 +15,36 @@ pub data Usage {
 pub fn measure(store: Store) -> Usage {
   pins = store.manifest.cited_queries()
   var usage = Usage { today: 0, merged: 0, alone: List.filled(pins.size, 0) }
-  store.scan(history => {
-    merged = size_after_merge(history, pins)
-    usage.merged += merged
-    usage.today += size_after_merge(history, [])
-    for at in sole_holders(history, pins) {
-      usage.alone[at] += merged - size_after_merge(history, pins[..at] + pins[at + 1..])
-    }
-  })
-
+  store.scan(history => usage.add(history, pins))
   usage
+}
+
+fn Usage.add(edit self, history: History, pins: [Query]) {
+  require @alone.size == pins.size
+  claim @today == old @today + size_after_merge(history, [])
+  claim @merged == old @merged + size_after_merge(history, pins)
+
+  // Each citation is charged just what a merge would free of this row, if it were given up.
+  claim @alone.size == pins.size and every at in 0..pins.size {
+    freed = size_after_merge(history, pins) - size_after_merge(history, pins.without(at))
+    @alone[at] == (old @alone)[at] + freed
+  }
+
+  merged = size_after_merge(history, pins)
+  @merged += merged
+  @today += size_after_merge(history, [])
+  holders = sole_holders(history, pins)
+  for done, at in holders {
+    invariant every each in 0..pins.size {
+      if holders[..done].has(each) {
+        @alone[each] == (old @alone)[each] + merged - size_after_merge(history, pins.without(each))
+      } else {
+        @alone[each] == (old @alone)[each]
+      }
+    }
+
+    @alone[at] += merged - size_after_merge(history, pins[..at] + pins[at + 1..])
+  }
 }
 
 fn size_after_merge(history: History, pins: [Query]) -> Size {
@@ -35,20 +55,85 @@ fn size_after_merge(history: History, pins: [Query]) -> Size {
 // Returns the positions of the pins that are alone in needing an old version, or a field of one.
 // Leaving out any other frees nothing, and trying them all would take quadratic time.
 fn sole_holders(history: History, pins: [Query]) -> List<Size> {
+  // Giving up a citation that's left out changes nothing in what a merge keeps.
+  claim every at in 0..pins.size {
+    if not result.has(at) {
+      retention.compact(history, pins.without(at)) == retention.compact(history, pins)
+    }
+  } by {
+    retention.frees_nothing(history, pins, at)
+  }
+
+  // None is counted twice.
+  claim every at in result { result.count_of(at) == 1 }
+
   var holders = List<Size>()
-  for version in history.versions {
-    if version.until is none { continue }
-    var viewers = List<Size>()
-    for at, pin in pins {
-      if pin.sees(history.key, version) { viewers.push(at) }
+  for done, version in history.versions {
+    invariant every at in holders { holders.count_of(at) == 1 }
+    invariant every earlier in history.versions[..done] {
+      every at in 0..pins.size {
+        if holds_alone(history.key, earlier, pins, at) { holders.has(at) }
+      }
     }
 
-    if viewers is [only] { holders.push_unique(only) }
-    for field in 0..version.fields.size {
-      readers = viewers.filter(at => retention.reads_field(pins[at], field))
-      if readers is [only] { holders.push_unique(only) }
-    }
+    if version.until is not none { add_holders(edit holders, history.key, version, pins) }
   }
 
   holders
+}
+
+fn add_holders(edit holders: List<Size>, key: [Text], version: Version, pins: [Query]) {
+  proved require every at in holders { holders.count_of(at) == 1 }
+  claim every at in holders { holders.count_of(at) == 1 }
+  claim every at in 0..pins.size {
+    if (old holders).has(at) or holds_alone(key, version, pins, at) { holders.has(at) }
+  }
+
+  viewers = viewers_of(key, version, pins)
+  prove every at in 0..pins.size {
+    if sees_alone(key, version, pins, at) { viewers.size == 1 and viewers[0] == at }
+  } by {
+    is_only_item(viewers, at)
+  }
+
+  if viewers is [only] { holders.push_unique(only) }
+  spec first = holders
+  for field in 0..version.fields.size {
+    invariant every at in holders { holders.count_of(at) == 1 }
+    invariant every at in first { holders.has(at) }
+    invariant every earlier in 0..field {
+      every at in 0..pins.size {
+        if reads_alone(key, version, earlier, pins, at) { holders.has(at) }
+      }
+    }
+
+    readers = viewers.filter(at => retention.reads_field(pins[at], field))
+    prove every at in 0..pins.size {
+      if reads_alone(key, version, field, pins, at) { readers.size == 1 and readers[0] == at }
+    } by {
+      is_only_item(readers, at)
+    }
+
+    if readers is [only] { holders.push_unique(only) }
+  }
+}
+
+fn viewers_of(key: [Text], version: Version, pins: [Query]) -> List<Size> {
+  claim every at in result { at < pins.size and result.count_of(at) == 1 }
+  claim every at, pin in pins { result.has(at) == pin.sees(key, version) }
+
+  var viewers = List<Size>()
+  for at, pin in pins {
+    invariant every each in viewers { each < at and viewers.count_of(each) == 1 }
+    invariant every each in 0..at { viewers.has(each) == pins[each].sees(key, version) }
+
+    if pin.sees(key, version) { viewers.push(at) }
+  }
+
+  viewers
+}
+
+proof fn is_only_item(items: [Size], item: Size) {
+  require items.count_of(item) == 1, every each in items { each == item }
+  claim items == [item]
 }
