@@ -22,7 +22,11 @@ pub fn is_valid_name(name: Str) -> Bool {
   not name.is_empty() and not name.chars.any(c => c.is_space() or c.is_unsafe_to_print())
 }
 
-pub fn Citation.removed_rows(self) -> Int { @published.rows - @remaining.rows }
+pub fn Citation.removed_rows(self) -> Int {
+  claim @remaining.rows + result == @published.rows
+
+  @published.rows - @remaining.rows
+}
 
 pub fn Citation.check(self, found: Fingerprint) {
   claim succeeds == (found == @remaining)

@@ -9,7 +9,7 @@ import ./schema { Schema }
 pub data Fingerprint { rows: Size, sha256: Text }
 
 // Works out a query's fingerprint from each history in turn, without keeping the rows.
-pub type Tally { query: Query, rows: Size, hash: Sha256 }
+pub type Tally { pub readonly query: Query, pub readonly rows: Size, hash: Sha256 }
 
 pub fn Tally.new(schema: Schema, query: Query) -> Tally {
   var hash = Sha256.new()
@@ -19,10 +19,20 @@ pub fn Tally.new(schema: Schema, query: Query) -> Tally {
 
 // Returns the history's line, if it's in the result.
 pub fn Tally.add(edit self, history: History) -> ignorable Text? {
+  claim @query == old @query and @rows == old @rows + Int(history.is_in(@query))
+
   line = row_line(try history.row(@query))
   @hash.add(line)
   @rows += 1
   line
+}
+
+pub fn add_to_each(edit tallies: List<Tally>, history: History) {
+  claim tallies.size == old tallies.size and every at, was in old tallies {
+    tallies[at].query == was.query and tallies[at].rows == was.rows + Int(history.is_in(was.query))
+  }
+
+  for edit tally in tallies { tally.add(history) }
 }
 
 pub fn Tally.fingerprint(self) -> Fingerprint {

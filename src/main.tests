@@ -271,6 +271,21 @@ test "each affected citation says how many rows were withdrawn" (merges: Bool) w
   })
 }
 
+test "a second withdrawal adds to the count, and a similar id is spared" with scenarios {
+  with_trials(() => {
+    _ = output_of("commit -", header + "P10,1,drug,1,\np1,1,drug,1,\nP3,P1,drug,1,P1\n")
+    _ = output_of("cite people --columns who")
+    expect output_of("withdraw P1")
+      == "P1 has withdrawn: 2 rows erased\npeople: 2 rows removed, 4 left\n"
+    expect output_of("withdraw P2")
+      == "P2 has withdrawn: 1 row erased\npeople: 1 row removed, 3 left\n"
+    expect lab("rerun people") == CommandResult {
+      stdout: "who\nP3\np1\nP10\n",
+      stderr: "people: 3 of 6 rows removed by withdrawal, the rest as published\n",
+    }
+  })
+}
+
 test "a withdrawn participant's rows can't come back" with scenarios {
   with_trials(() => {
     _ = output_of("withdraw P2")

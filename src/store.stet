@@ -97,11 +97,7 @@ fn fingerprints_in(folder: Path, manifest: Manifest, queries: [Query]) -> List<F
   claim if succeeds { result.size == queries.size }
 
   var tallies = queries.map(query => Tally.new(manifest.schema, query))
-  segment.scan(
-    folder,
-    manifest.segments,
-    history => for edit tally in tallies { tally.add(history) },
-  )
+  segment.scan(folder, manifest.segments, history => extract.add_to_each(edit tallies, history))
   tallies.map(tally => tally.fingerprint())
 }
 
@@ -110,6 +106,10 @@ fn fingerprints_in(folder: Path, manifest: Manifest, queries: [Query]) -> List<F
 pub fn Store.rewrite(edit self, take planned: Manifest, keep: fn(History) -> History) {
   // The old files go only after every citation has been rerun from the new one.
   claim before Store.publish(_, manifest) { check_citations(_, manifest) returned _ }
+  claim if succeeds {
+    @manifest.citations == (old planned).citations
+      and identical(@manifest.withdrawn, (old planned).withdrawn)
+  }
 
   planned.segments = [
     segment.write(@folder, planned.next_segment, planned.head, add => @scan(history => {

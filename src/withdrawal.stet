@@ -1,11 +1,59 @@
 // Erases a participant from every commit and every citation. All other history is kept.
 import ./citation { Citation }
-import ./extract { Tally }
+import ./extract { Tally, add_to_each }
 import ./history { History, Query }
 import ./store { Refused, Store }
 
-// `removed` has the number of rows that each citation lost, in the manifest's order.
-pub data Erased { rows: Size, removed: List<Size> }
+// `removed` has the number of rows that each citation lost, in the manifest's order. `scanned` has
+// the histories that were read from the store, before any was erased.
+pub data Erased { rows: Size, removed: List<Size>, scanned: ProofOnly<List<History>> }
+
+// How many rows of the query's result are the participant's.
+spec fn rows_of(participant: Str, query: Query, histories: [History]) -> Int {
+  histories.count(history => history.key[0] == participant and history.is_in(query))
+}
+
+// Each citation's result with the participant's rows, and without them.
+type Recount {
+  participant: Text,
+  whole: List<Tally>,
+  rest: List<Tally>,
+  rows: Size = 0,
+  scanned: ProofOnly<List<History>> = proof_only([]),
+}
+  claim @rows == @scanned.count(history => history.key[0] == @participant)
+  claim @rest.size == @whole.size and every at, tally in @whole {
+    @rest[at].query == tally.query
+      and tally.rows == @scanned.count(history => history.is_in(tally.query))
+      and @rest[at].rows == tally.rows - rows_of(@participant, tally.query, @scanned)
+  }
+
+fn Recount.add(edit self, history: History) {
+  claim @participant == old @participant and @scanned == old @scanned + [history]
+  claim @whole.map(tally => tally.query) == (old @whole).map(tally => tally.query)
+
+  add_to_each(edit @whole, history)
+  if history.key[0] == @participant { @rows += 1 } else { add_to_each(edit @rest, history) }
+  @scanned = proof_only(@scanned + [history])
+}
+
+fn recount(store: Store, participant: Str) -> Recount {
+  claim if succeeds {
+    result.participant == participant
+      and result.whole.map(tally => tally.query) == store.manifest.cited_queries()
+  }
+
+  tallies = store.manifest.cited_queries().map(query => Tally.new(store.manifest.schema, query))
+  var counted = Recount { participant, whole: tallies, rest: tallies }
+  store.scan(history => {
+    invariant counted.participant == participant
+    invariant counted.whole.map(tally => tally.query) == tallies.map(tally => tally.query)
+
+    counted.add(history)
+  })
+
+  counted
+}
 
 pub fn withdraw(edit store: Store, participant: Str, even_if_absent: Bool) -> Erased {
   // No citation gets a new checksum until every one has matched its old one.
@@ -13,38 +61,48 @@ pub fn withdraw(edit store: Store, participant: Str, even_if_absent: Bool) -> Er
     every cited in (old store).manifest.citations { Citation.check(cited) returned _ }
   }
 
-  var planned = store.manifest
-  var whole = planned.cited_queries().map(query => Tally.new(planned.schema, query))
-  var rest = copy whole
-  var rows = 0
-  store.scan(history => {
-    for edit tally in whole { tally.add(history) }
-    if history.key[0] == participant {
-      rows += 1
-    } else {
-      for edit tally in rest { tally.add(history) }
-    }
-  })
+  // The scan found as many rows as each citation had. Those that were the participant's are
+  // reported as removed, and are added to the count that the citation keeps.
+  claim if succeeds {
+    citations = (old store).manifest.citations
+    result.removed.size == citations.size
+      and store.manifest.citations.size == citations.size
+      and every at, cited in citations {
+        cited.remaining.rows == result.scanned.count(history => history.is_in(cited.query))
+          and result.removed[at] == rows_of(participant, cited.query, result.scanned)
+          and store.manifest.citations[at].removed_rows()
+            == cited.removed_rows() + result.removed[at]
+      }
+  }
+
+  claim if succeeds {
+    result.rows == result.scanned.count(each => each.key[0] == participant)
+  }
+
+  claim if succeeds { store.manifest.withdrawn.has(participant) }
+
+  counted = recount(store, participant)
 
   // If a mistyped id succeeded, the lab would believe that the real participant's rows were gone.
-  if rows == 0 and not even_if_absent {
+  if counted.rows == 0 and not even_if_absent {
     fail Refused {
       reason: "no rows of \"{participant}\" are stored. If that id is right, add --even-if-absent",
     }
   }
 
+  var planned = store.manifest
   var removed = List<Size>()
   for at, edit cited in planned.citations {
     // Without this, the new checksum could vouch for rows that were already wrong.
-    cited.check(whole[at].fingerprint())
-    remaining = rest[at].fingerprint()
+    cited.check(counted.whole[at].fingerprint())
+    remaining = counted.rest[at].fingerprint()
     removed.push(cited.remaining.rows - remaining.rows)
     cited.remaining = remaining
   }
 
   planned.withdrawn.add(participant)
   store.rewrite(planned, history => erase(history, participant))
-  Erased { rows, removed }
+  Erased { rows: counted.rows, removed, scanned: counted.scanned }
 }
 
 fn erase(history: History, participant: Str) -> History {
