@@ -134,7 +134,15 @@ fn describe_citation(cited: Citation, schema: Schema) -> Text {
 }
 
 pub fn rerun(folder: Path, name: Str) -> Report {
-  claim if succeeds { Citation.check returned _ }
+  // The rows that are printed come from the named citation's own query, have matched its checksum,
+  // and come with its notice.
+  claim if succeeds {
+    any Citation.check(cited, found) returned _ {
+      cited.name == name
+        and result.remark == describe_check(cited)
+        and run_query(_, cited.query) returned (result.output, found)
+    }
+  }
 
   opened = store.open_to_read(folder)
   cited = opened.manifest.citation_named(name)
@@ -161,6 +169,14 @@ pub fn verify(folder: Path) -> Report {
 }
 
 fn describe_check(cited: Citation) -> Text {
+  // A citation that has lost rows says how many, and why.
+  claim if cited.removed_rows() == 0 {
+    result.ends_with(", exactly as published")
+  } else {
+    "{cited.name}: {cited.removed_rows().with_commas()} of ".bytes.is_prefix_of(result.bytes)
+      and result.ends_with(" removed by withdrawal, the rest as published")
+  }
+
   rows = describe_rows(cited.published.rows)
   if cited.removed_rows() == 0 { return "{cited.name}: {rows}, exactly as published" }
   removed = cited.removed_rows().with_commas()
@@ -229,13 +245,29 @@ pub fn withdraw(folder: Path, participant: Str, even_if_absent: Bool) -> Report 
   }
 
   erased = withdrawal.withdraw(edit opened, participant, even_if_absent)
-  var output = "{participant} has withdrawn: {describe_rows(erased.rows)} erased\n"
-  for at, removed in erased.removed {
-    if removed == 0 { continue }
-    cited = opened.manifest.citations[at]
-    left = cited.remaining.rows.with_commas()
-    output.add("{cited.name}: {describe_rows(removed)} removed, {left} left\n")
+  losses = describe_losses(opened.manifest.citations, erased.removed)
+  Report {
+    output: "{participant} has withdrawn: {describe_rows(erased.rows)} erased\n{losses.join("")}",
+  }
+}
+
+fn describe_losses(citations: [Citation], removed: [Size]) -> List<Text> {
+  require citations.size == removed.size
+
+  // There's a line for each affected citation, which starts with its name and its count.
+  claim result.size == removed.count(count => count > 0)
+  claim every at, count in removed {
+    count == 0 or any line in result {
+      "{citations[at].name}: {count.with_commas()} row".bytes.is_prefix_of(line.bytes)
+    }
   }
 
-  Report { output }
+  var lines = List<Text>()
+  for at, count in removed {
+    if count == 0 { continue }
+    left = citations[at].remaining.rows.with_commas()
+    lines.push("{citations[at].name}: {describe_rows(count)} removed, {left} left\n")
+  }
+
+  lines
 }
