@@ -8,6 +8,16 @@ import ./history { Commit }
 import ./segment { Damaged }
 import ./store { Refused }
 
+// Once a store exists, only `publish` saves its manifest, so every command owes `keeps_promises`.
+claim never uses files except [
+  files.read,
+  io.lock,
+  segment.write,
+  store.create,
+  store.Store.publish,
+  store.Store.remove_unlisted_files,
+]
+
 // Keeps versioned trial data, and the exact extracts that papers cite.
 data Options { store: cli.File, command: Command }
 

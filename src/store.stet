@@ -104,6 +104,8 @@ fn fingerprints_in(folder: Path, manifest: Manifest, queries: [Query]) -> List<F
 // Replaces all the segments with one, which has what `keep` leaves of each history. `planned` is
 // the manifest to go with it.
 pub fn Store.rewrite(edit self, take planned: Manifest, keep: fn(History) -> History) {
+  proved require keeps_promises(@manifest, planned)
+
   // The old files go only after every citation has been rerun from the new one.
   claim before Store.publish(_, manifest) { check_citations(_, manifest) returned _ }
   claim if succeeds {
@@ -140,9 +142,28 @@ fn check_citations(folder: Path, manifest: Manifest) {
 
 // Every change goes through here. The segments that it lists have to be durable already.
 pub fn Store.publish(edit self, take manifest: Manifest) {
+  proved require keeps_promises(@manifest, manifest)
+
   save_manifest(@folder, manifest)
   @manifest = manifest
   @remove_unlisted_files()
+}
+
+// What every change has to leave standing. A citation goes only by being retracted, and what it
+// returns changes only when somebody withdraws. No retraction or withdrawal is forgotten.
+spec fn keeps_promises(was: Manifest, now: Manifest) -> Bool {
+  is_withdrawal = now.withdrawn.size > was.withdrawn.size
+  keeps_citations = every cited in was.citations {
+    now.retracted.has(cited.name) or any kept in now.citations {
+      kept == cited or (is_withdrawal and kept == Citation { ..cited, remaining: kept.remaining })
+    }
+  }
+
+  keeps_citations
+    and now.schema == was.schema
+    and now.head >= was.head
+    and (every name in was.retracted { now.retracted.has(name) })
+    and every participant in was.withdrawn { now.withdrawn.has(participant) }
 }
 
 fn Store.remove_unlisted_files(self) {

@@ -56,6 +56,8 @@ fn recount(store: Store, participant: Str) -> Recount {
 }
 
 pub fn withdraw(edit store: Store, participant: Str, even_if_absent: Bool) -> Erased {
+  proved require not store.manifest.withdrawn.has(participant)
+
   // No citation gets a new checksum until every one has matched its old one.
   claim before Store.rewrite(_, _, _) {
     every cited in (old store).manifest.citations { Citation.check(cited) returned _ }
@@ -98,6 +100,10 @@ pub fn withdraw(edit store: Store, participant: Str, even_if_absent: Bool) -> Er
     remaining = counted.rest[at].fingerprint()
     removed.push(cited.remaining.rows - remaining.rows)
     cited.remaining = remaining
+  }
+
+  prove every at, cited in store.manifest.citations {
+    planned.citations[at] == Citation { ..cited, remaining: planned.citations[at].remaining }
   }
 
   planned.withdrawn.add(participant)
