@@ -97,10 +97,17 @@ fn append(edit store: Store, written: [History]) -> Commit? {
 
   var manifest = store.manifest
   manifest.head += 1
-  manifest.segments.push(segment.write(store.folder, manifest.next_segment, manifest.head, add => {
-    for history in written { add(history) }
-  }))
+  added = segment.write(
+    store.folder,
+    manifest.next_segment,
+    manifest.head,
+    store.block_size,
+    add => {
+      for history in written { add(history) }
+    },
+  )
 
+  manifest.segments.push(added)
   manifest.next_segment += 1
   store.publish(manifest)
   store.manifest.head

@@ -66,13 +66,13 @@ fn describe_rows(count: Int) -> Text { count.with_noun("row", "rows") }
 
 fn describe_size(size: Int) -> Text { size.with_noun("byte", "bytes") }
 
-pub fn commit(folder: Path, rows: Str) -> Report {
-  var opened = store.open_to_change(folder)
+pub fn commit(folder: Path, rows: Str, block_size: Size) -> Report {
+  var opened = store.open_to_change(folder, block_size)
   describe_commit(batch.commit_rows(edit opened, rows))
 }
 
-pub fn delete(folder: Path, rows: Str) -> Report {
-  var opened = store.open_to_change(folder)
+pub fn delete(folder: Path, rows: Str, block_size: Size) -> Report {
+  var opened = store.open_to_change(folder, block_size)
   describe_commit(batch.delete_rows(edit opened, rows))
 }
 
@@ -226,8 +226,8 @@ pub fn retract(folder: Path, name: Str) -> Report {
   Report { output: "{name} is retracted, and the next merge discards what it alone held\n" }
 }
 
-pub fn merge(folder: Path) -> Report {
-  var opened = store.open_to_change(folder)
+pub fn merge(folder: Path, block_size: Size) -> Report {
+  var opened = store.open_to_change(folder, block_size)
   size_before = opened.manifest.stored_bytes()
   pins = opened.manifest.cited_queries()
   planned = Manifest { ..opened.manifest, horizon: opened.manifest.head }
@@ -237,9 +237,9 @@ pub fn merge(folder: Path) -> Report {
   Report { output: "merged {describe_size(size_before)} into {describe_size(size)}\n" }
 }
 
-pub fn withdraw(folder: Path, participant: Str, even_if_absent: Bool) -> Report {
+pub fn withdraw(folder: Path, participant: Str, even_if_absent: Bool, block_size: Size) -> Report {
   // If an earlier try was interrupted, opening the store removes the files that it left.
-  var opened = store.open_to_change(folder)
+  var opened = store.open_to_change(folder, block_size)
   if opened.manifest.withdrawn.has(participant) {
     return Report { output: "{participant} has already withdrawn\n" }
   }

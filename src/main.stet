@@ -73,11 +73,11 @@ fn read_csv(file: cli.FileOrDash) -> Text {
   contents.into_text() else fail Refused { reason: "the file isn't UTF-8" }
 }
 
-fn run(folder: Path, command: Command) -> Report {
+fn run(folder: Path, command: Command, block_size: Size) -> Report {
   match command {
     :init(columns) => commands.init(folder, columns.key, columns.fields)
-    :commit(file) => commands.commit(folder, read_csv(file))
-    :delete(file) => commands.delete(folder, read_csv(file))
+    :commit(file) => commands.commit(folder, read_csv(file), block_size)
+    :delete(file) => commands.delete(folder, read_csv(file), block_size)
     :query(options) => commands.query(folder, options.selection())
     :cite(name, options) => commands.cite(folder, name, options.selection())
     :citations => commands.citations(folder)
@@ -86,9 +86,9 @@ fn run(folder: Path, command: Command) -> Report {
     :compare(name) => commands.compare(folder, name)
     :space => commands.show_space(folder)
     :retract(name) => commands.retract(folder, name)
-    :merge => commands.merge(folder)
+    :merge => commands.merge(folder, block_size)
     :withdraw(participant, options) =>
-      commands.withdraw(folder, participant, options.even_if_absent)
+      commands.withdraw(folder, participant, options.even_if_absent, block_size)
     :status => commands.status(folder)
   }
 }
@@ -97,9 +97,12 @@ fn report_error(exit_code: u8, message: Str) -> u8 {
   io.report(exit_code, "extracts: {system.unquoted_line(message)}")
 }
 
-pub fn main() -> u8 {
+pub fn main() -> u8 { run_command_line(segment.default_block_size) }
+
+// Tests pass a small `block_size`, so that a few rows fill many blocks.
+pub fn run_command_line(block_size: Size) -> u8 {
   options = cli.read<Options>("extracts") catch e { return cli.report(e) }
-  report = run(options.store.path(), options.command) catch failure {
+  report = run(options.store.path(), options.command, block_size) catch failure {
     exit_code = match failure {
       io.Error(_) | Damaged(_) | Mismatch(_) => storage_failed
       else => refused

@@ -3,8 +3,22 @@
 import random
 import server/scenarios { count_files_containing, run_command }
 import ./main
+import ./segment
 
 type Small = Int where 0 <= it <= 2
+
+// These are in key order, so the model can sort by position. "Pé" has three bytes.
+const ids: [Str] = ["7", "P1", "P2", "P10", "Pé", "A100"]
+
+type Person = Int where 0 <= it < 6
+
+// A participant's trials count from here, so that they soon have numbers of two lengths.
+const first_trial = 9
+
+type Scores = List<Small> where 1 <= it.size <= 3
+
+// From one row in a block to a dozen.
+type BlockSize = Int where 1 <= it <= 500
 
 // Each note is written only once, so searching the disk for it tells whether that field was kept.
 data Row { who: Int, trial: Int, score: Int, note: Text }
@@ -13,7 +27,7 @@ table Filter | options: Str {
   open       | ""
   low        | "--where 'score<1'"
   not_low    | "--where score!=0"
-  narrow     | "--where 'score<=1' --where who!=P0"
+  narrow     | "--where 'score<=1' --where who!=P1"
   noted      | "--where note!="
 }
 
@@ -22,7 +36,7 @@ fn Filter.accepts(self, row: Row) -> Bool {
     :open | :noted => true
     :low => row.score < 1
     :not_low => row.score != 0
-    :narrow => row.score <= 1 and row.who != 0
+    :narrow => row.score <= 1 and ids[row.who] != "P1"
   }
 }
 
@@ -35,8 +49,8 @@ table Choice | names: Str {
 
 fn Choice.line(self, row: Row) -> Text {
   match self {
-    :everything => "P{row.who},{row.trial},{row.score},{row.note}\n"
-    :people => "P{row.who}\n"
+    :everything => "{ids[row.who]},{row.trial},{row.score},{row.note}\n"
+    :people => "{ids[row.who]}\n"
     :scores => "{row.score}\n"
     :notes => "{row.note},{row.trial}\n"
   }
@@ -46,13 +60,24 @@ fn Choice.csv(self, rows: [Row]) -> Text { "{@names}\n" + rows.map(row => @line(
 
 data Paper { name: Text, filter: Filter, choice: Choice, rows: List<Row>, published: Int }
 
+// One row, or rows from all over the table.
+type Pick = one(u8) | every_third(from: Small)
+
+fn Pick.of(self, rows: [Row]) -> List<Row> {
+  match self {
+    :one(at) => if rows.is_empty() { [] } else { [rows[Int(at) % rows.size]] }
+    :every_third(from) => rows.chunks(3).filter_map(three => three.get(from))
+  }
+}
+
 type Step =
-  | write(who: Small, scores: (Small, Small))
-  | rescore(row: u8, score: Small)
-  | delete(row: u8)
+  | write(who: Person, Scores)
+  | write_everyone(Scores)
+  | rescore(Pick, score: Small)
+  | delete(Pick)
   | cite(Filter, Choice, commits_back: Small)
   | merge
-  | withdraw(who: Small)
+  | withdraw(who: Person)
   | retract(paper: u8)
 
 // Every paper and note is checked after every step, so the cost grows as the square of this.
@@ -80,30 +105,43 @@ fn Study.commit(edit self, rows: [Row]) {
   @head += 1
 }
 
-fn Study.take_step(edit self, step: Step, number: Int) {
-  var rows = @today()
-  match step {
-    :write(who, scores) => {
-      written: List<Row> = [
-        Row { who, trial: 1, score: scores.0, note: "<first of step {number}>" },
-        Row { who, trial: 2, score: scores.1, note: "<second of step {number}>" },
-      ]
+// The file has the rows last first, so it's the program that has to sort them.
+fn Study.write(edit self, people: [Int], scores: [Small], label: Str) {
+  written = people.flat_map(who => List.filled_by(scores.size, at => {
+    Row { who, trial: first_trial + at, score: scores[at], note: "<{who}.{at} of {label}>" }
+  }))
 
-      ran = run_command("lab commit -", input: Choice.everything.csv(written))
-      expect ran.exit_code == Int(@withdrawn.has(who))
-      @notes.extend(written.map(row => row.note))
-      if not @withdrawn.has(who) { @commit(rows.filter(row => row.who != who) + written) }
+  is_refused = people.any(who => @withdrawn.has(who))
+  ran = run_command("lab commit -", input: Choice.everything.csv(written.reversed()))
+  expect ran.exit_code == Int(is_refused)
+  @notes.extend(written.map(row => row.note))
+  if not is_refused { @commit(other_rows(@today(), written) + written) }
+}
+
+fn Row.key(self) -> Text { "{ids[@who]},{@trial}" }
+
+fn other_rows(rows: [Row], picked: [Row]) -> List<Row> {
+  rows.filter(row => not picked.any(each => (each.who, each.trial) == (row.who, row.trial)))
+}
+
+fn Study.take_step(edit self, step: Step, number: Int) {
+  rows = @today()
+  match step {
+    :write(who, scores) => @write([who], scores, "step {number}")
+    :write_everyone(scores) => {
+      people = List.filled_by(ids.size, who => Int(who)).filter(who => not @withdrawn.has(who))
+      @write(people, scores, "step {number}")
     }
-    :rescore(pick, score) => if not rows.is_empty() {
-      at = Int(pick) % rows.size
-      _ = output_of("commit -", "who,trial,score\nP{rows[at].who},{rows[at].trial},{score}\n")
-      rows[at].score = score
-      @commit(rows)
+    :rescore(pick, score) => {
+      picked = pick.of(rows)
+      lines = picked.map(row => "{row.key()},{score}\n")
+      _ = output_of("commit -", "who,trial,score\n" + lines.join(""))
+      @commit(rows.map(row => if picked.has(row) { Row { ..row, score } } else { row }))
     }
-    :delete(pick) => if not rows.is_empty() {
-      row = rows.remove(Int(pick) % rows.size)
-      _ = output_of("delete -", "who,trial\nP{row.who},{row.trial}\n")
-      @commit(rows)
+    :delete(pick) => {
+      picked = pick.of(rows)
+      _ = output_of("delete -", "who,trial\n" + picked.map(row => "{row.key()}\n").join(""))
+      @commit(other_rows(rows, picked))
     }
     :cite(filter, choice, commits_back) => {
       back = min(commits_back, @tables.size - 1)
@@ -114,7 +152,7 @@ fn Study.take_step(edit self, step: Step, number: Int) {
     }
     :merge => @merge()
     :withdraw(who) => {
-      _ = output_of("withdraw P{who} --even-if-absent")
+      _ = output_of("withdraw {ids[who]} --even-if-absent")
       @withdrawn.add(who)
       for edit earlier in @tables { earlier.retain(row => row.who != who) }
       for edit paper in @papers { paper.rows.retain(row => row.who != who) }
@@ -206,33 +244,73 @@ fn Study.check_comparisons(self) {
   }
 }
 
-fn run_study(steps: [Step]) {
-  scenarios.run(main.main, autostart: false, () => {
-    _ = output_of("init --key who,trial --fields score,note")
-    var study = Study {}
-    for number, step in steps {
-      study.take_step(step, number)
-      study.check()
-    }
+fn Study.new() -> Study {
+  _ = output_of("init --key who,trial --fields score,note")
+  Study {}
+}
 
-    study.check_comparisons()
+fn Study.run(edit self, steps: [Step]) {
+  for number, step in steps {
+    @take_step(step, number)
+    @check()
+  }
+
+  @check_comparisons()
+}
+
+fn run_study(steps: [Step], block_size: Size) {
+  scenarios.run(() => main.run_command_line(block_size), autostart: false, () => {
+    var study = Study.new()
+    study.run(steps)
   })
 }
 
-test "any study agrees with the model" (steps: Steps) with scenarios { run_study(steps) }
+test "any study agrees with the model" (steps: Steps, block_size: BlockSize?) with scenarios {
+  set_time_limit(120s)
+  run_study(steps, block_size else segment.default_block_size)
+}
 
 // Generated steps withdraw everyone early, so these studies mostly write, cite and merge.
 test "a long study agrees with the model" with scenarios {
-  var rng = random.new(u64(each(0..12)))
-  run_study(List.filled_by(50, _ => {
+  set_time_limit(120s)
+  seed = each(0..12)
+  var rng = random.new(u64(seed))
+  steps = List.filled_by(50, _ => {
+    scores = List<Small>.filled_by(1 + rng.below(3), _ => rng.below(3))
+    pick = if rng.below(2) == 0 {
+      Pick.one(u8(rng.below(18)))
+    } else {
+      Pick.every_third(rng.below(3))
+    }
+
     match rng.below(25) {
-      0..=4 => Step.write(rng.below(3), (rng.below(3), rng.below(3)))
-      5..=10 => Step.rescore(u8(rng.below(6)), rng.below(3))
-      11..=12 => Step.delete(u8(rng.below(6)))
+      0..=2 => Step.write(rng.below(6), scores)
+      3..=4 => Step.write_everyone(scores)
+      5..=10 => Step.rescore(pick, rng.below(3))
+      11..=12 => Step.delete(pick)
       13..=18 => Step.cite(Filter.all[rng.below(5)], Choice.all[rng.below(4)], rng.below(3))
       19..=21 => Step.merge
       22..=23 => Step.retract(u8(rng.below(8)))
-      else => Step.withdraw(rng.below(3))
+      else => Step.withdraw(rng.below(6))
     }
-  }))
+  })
+
+  run_study(steps, [1, 80, 200, segment.default_block_size][seed % 4])
+}
+
+test "a study that fills blocks of the real size agrees with the model" with scenarios {
+  set_time_limit(120s)
+  scenarios.run(main.main, autostart: false, () => {
+    var study = Study.new()
+    study.write([0, 1, 2, 3, 4, 5], [0, 1, 2], "x".repeat(segment.default_block_size / 12))
+    study.run([
+      :cite(:low, :everything, 0),
+      :rescore(:every_third(0), 1),
+      :cite(:not_low, :scores, 0),
+      :delete(:every_third(1)),
+      :withdraw(1),
+      :merge,
+      :retract(0),
+    ])
+  })
 }

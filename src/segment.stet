@@ -6,7 +6,7 @@ import io
 import ./history { Commit, History, Version }
 import ./schema { Key, key_precedes }
 
-const default_block_size = 64 << 10
+pub const default_block_size = 64 << 10
 
 // A segment's index is kept in the manifest, so its file has nothing in it but histories.
 pub data Segment { number: Size, commit: Commit, blocks: List<Block> }
@@ -38,7 +38,7 @@ pub fn write<E>(
   folder: Path,
   number: Size,
   commit: Commit,
-  block_size: Size = default_block_size,
+  block_size: Size,
   fill: fn(fn(History) fails io.Error) fails E | io.Error,
 ) -> Segment {
   var segment = Segment { number, commit, blocks: [] }

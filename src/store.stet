@@ -43,7 +43,12 @@ pub Refused is Shown {
 }
 
 // Holds the store's lock until it's dropped.
-pub type Store { pub readonly folder: Path, pub readonly manifest: Manifest, lock: io.Lock }
+pub type Store {
+  pub readonly folder: Path,
+  pub readonly manifest: Manifest,
+  pub readonly block_size: Size,
+  lock: io.Lock,
+}
 
 // The folder has to be empty, so that all that's ever in it is the store's own.
 pub fn create(folder: Path, schema: Schema) {
@@ -56,16 +61,18 @@ pub fn create(folder: Path, schema: Schema) {
   save_manifest(folder, Manifest { schema })
 }
 
-pub fn open_to_read(folder: Path) -> Store { open(folder, shared: true) }
+pub fn open_to_read(folder: Path) -> Store {
+  open(folder, segment.default_block_size, shared: true)
+}
 
 // Also cleans up after any run that was interrupted.
-pub fn open_to_change(folder: Path) -> Store {
-  store = open(folder, shared: false)
+pub fn open_to_change(folder: Path, block_size: Size = segment.default_block_size) -> Store {
+  store = open(folder, block_size, shared: false)
   store.remove_unlisted_files()
   store
 }
 
-fn open(folder: Path, shared: Bool) -> Store {
+fn open(folder: Path, block_size: Size, shared: Bool) -> Store {
   if not io.exists("{folder}/{manifest_name}") {
     fail Refused { reason: "there's no store in that folder" }
   }
@@ -81,7 +88,7 @@ fn open(folder: Path, shared: Bool) -> Store {
     }
   }
 
-  Store { folder, manifest, lock }
+  Store { folder, manifest, block_size, lock }
 }
 
 pub fn Store.scan<E>(self, visit: fn(History) fails E) {
@@ -114,10 +121,16 @@ pub fn Store.rewrite(edit self, take planned: Manifest, keep: fn(History) -> His
   }
 
   planned.segments = [
-    segment.write(@folder, planned.next_segment, planned.head, add => @scan(history => {
-      kept = keep(history)
-      if not kept.versions.is_empty() { add(kept) }
-    })),
+    segment.write(
+      @folder,
+      planned.next_segment,
+      planned.head,
+      @block_size,
+      add => @scan(history => {
+        kept = keep(history)
+        if not kept.versions.is_empty() { add(kept) }
+      }),
+    ),
   ]
 
   planned.next_segment += 1
