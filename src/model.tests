@@ -56,9 +56,27 @@ fn Choice.line(self, row: Row) -> Text {
   }
 }
 
+// A comparison shows the whole key, and then the chosen fields.
+fn Choice.keyed_line(self, row: Row) -> Text {
+  match self {
+    :everything => @line(row)
+    :people => "{row.key()}\n"
+    :scores => "{row.key()},{row.score}\n"
+    :notes => "{row.key()},{row.note}\n"
+  }
+}
+
 fn Choice.csv(self, rows: [Row]) -> Text { "{@names}\n" + rows.map(row => @line(row)).join("") }
 
 data Paper { name: Text, filter: Filter, choice: Choice, rows: List<Row>, published: Int }
+
+fn Paper.removed(self) -> Int { @published - @rows.size }
+
+fn Paper.notice(self) -> Text {
+  rows = @published.with_noun("row")
+  if @removed() == 0 { return "{@name}: {rows}, exactly as published\n" }
+  "{@name}: {@removed()} of {rows} removed by withdrawal, the rest as published\n"
+}
 
 // One row, or rows from all over the table.
 type Pick = one(u8) | every_third(from: Small)
@@ -151,13 +169,39 @@ fn Study.take_step(edit self, step: Step, number: Int) {
       @papers.push(Paper { name, filter, choice, rows: cited, published: cited.size })
     }
     :merge => @merge()
-    :withdraw(who) => {
-      _ = output_of("withdraw {ids[who]} --even-if-absent")
-      @withdrawn.add(who)
-      for edit earlier in @tables { earlier.retain(row => row.who != who) }
-      for edit paper in @papers { paper.rows.retain(row => row.who != who) }
-    }
+    :withdraw(who) => @withdraw(who)
     :retract(pick) => if not @papers.is_empty() { @retract(Int(pick) % @papers.size) }
+  }
+}
+
+fn Study.withdraw(edit self, who: Int) {
+  @withdrawn.add(who)
+  for edit earlier in @tables { earlier.retain(row => row.who != who) }
+
+  var losses = ""
+  for edit paper in @papers {
+    removed = paper.rows.count(row => row.who == who)
+    paper.rows.retain(row => row.who != who)
+    if removed > 0 {
+      losses.add("{paper.name}: {removed.with_noun("row")} removed, {paper.rows.size} left\n")
+    }
+  }
+
+  report = output_of("withdraw {ids[who]} --even-if-absent")
+  expect report.cut('\n').1 == losses
+  @check_counts()
+}
+
+// Every command that speaks of a citation says how many rows it has lost so far.
+fn Study.check_counts(self) {
+  expect output_of("verify") == @papers.map(paper => paper.notice()).join("")
+
+  listing = output_of("citations")
+  space = output_of("space")
+  for at, paper in @papers {
+    record = listing.split_text("\n\n").get(at) else panic("{paper.name} isn't listed")
+    expect record.contains("removed by withdrawal: {paper.removed()}\n") == (paper.removed() > 0)
+    expect space.lines()[at + 1].words().get(3) == "{paper.removed()}"
   }
 }
 
@@ -197,14 +241,7 @@ fn Study.check(self) {
   for paper in @papers {
     ran = run_command("lab rerun {paper.name}")
     expect (ran.exit_code, ran.stdout) == (0, paper.choice.csv(paper.rows))
-    removed = paper.published - paper.rows.size
-    notice = if removed == 0 {
-      "exactly as published"
-    } else {
-      ": {removed} of {paper.published} row"
-    }
-
-    expect ran.stderr.contains(notice)
+    expect ran.stderr == paper.notice()
   }
 
   for note in @notes {
@@ -219,28 +256,41 @@ fn Study.needs(self, note: Str) -> Bool {
   })
 }
 
+// Returns the label and the row for each line of a comparison, and for each unchanged row.
+fn Paper.changes(self, today: [Row]) -> List<(Text, Row)> {
+  var changes = List<(Text, Row)>()
+  for was in @rows {
+    match today.first_where(row => row.key() == was.key()) {
+      none => changes.push(("deleted", was))
+      some(now) if not @filter.accepts(now) => changes.push(("excluded", was))
+      some(now) if @choice.line(now) != @choice.line(was) => {
+        changes.push(("was", was))
+        changes.push(("now", now))
+      }
+      some(_) => changes.push(("unchanged", was))
+    }
+  }
+
+  for now in other_rows(today, @rows) {
+    if @filter.accepts(now) { changes.push(("added", now)) }
+  }
+
+  changes.sorted_by(((_, row)) => (row.who, row.trial))
+}
+
 fn Study.check_comparisons(self) {
   for paper in @papers {
-    var counts = Map<Text, Int>()
-    for was in paper.rows {
-      change = match @today().first_where(row => (row.who, row.trial) == (was.who, was.trial)) {
-        none => "deleted"
-        some(now) if not paper.filter.accepts(now) => "excluded"
-        some(now) if paper.choice.line(now) != paper.choice.line(was) => "corrected"
-        some(_) => "unchanged"
-      }
-
-      counts.increment(change)
+    var counts = Map<Text, Int>(), lines = ""
+    for (label, row) in paper.changes(@today()) {
+      counts.increment(if label == "was" { "corrected" } else { label })
+      if label != "unchanged" { lines.add("{label},{paper.choice.keyed_line(row)}") }
     }
-
-    counts["added"] = @today().count(now => {
-      paper.filter.accepts(now)
-        and paper.rows.all(was => (was.who, was.trial) != (now.who, now.trial))
-    })
 
     kinds = ["unchanged", "corrected", "added", "excluded", "deleted"]
     summary = kinds.map(kind => "{counts.get(kind) else 0} {kind}").join(", ")
-    expect run_command("lab compare {paper.name}").stderr.ends_with(": {summary}\n")
+    ran = run_command("lab compare {paper.name}")
+    expect ran.stdout.cut('\n').1 == lines
+    expect ran.stderr.starts_with(paper.notice()) and ran.stderr.ends_with(": {summary}\n")
   }
 }
 
@@ -255,6 +305,7 @@ fn Study.run(edit self, steps: [Step]) {
     @check()
   }
 
+  @check_counts()
   @check_comparisons()
 }
 
