@@ -73,6 +73,15 @@ test "a store is never made over other files" with scenarios {
   })
 }
 
+test "cleaning up leaves alone any file that isn't the store's" with scenarios {
+  with_trials(() => {
+    path = "lab/{each("notes.txt", "000001.segment.bak", "old.segment", "manifest.bak")}"
+    write_file(path, "mine")
+    _ = output_of("merge")
+    expect read_file(path) == "mine"
+  })
+}
+
 test "a damaged manifest is reported" (position: u16) with scenarios {
   with_store(() => {
     flip_bit("lab/manifest", position)
@@ -145,6 +154,36 @@ const cite_fast = "cite fast --where 'rt<500' --columns who,arm"
 const fast_rows = "who,arm\nP1,drug\nP2,placebo\n"
 
 fn sha256_of(text: Str) -> Text { codec.hex(sha256.sha256(text)) }
+
+test "damage late in a segment stops each command that reads it, and loses nothing" with scenarios {
+  with_store(() => {
+    long_note = "x".repeat(segment.default_block_size)
+    _ = output_of("commit -", header + "P1,1,drug,400,{long_note}\nP2,1,placebo,480,late\n")
+    _ = output_of(cite_fast)
+    _ = output_of("commit -", "who,trial,rt\nP2,1,481\n")
+    path = "lab/000001.segment"
+    sound = read_file_bytes(path) else panic("the test made that file")
+    write_file(path, sound.replace("late", "lame"))
+    manifest = read_file_bytes("lab/manifest")
+
+    reads = ["query", "rerun fast", "verify", "compare fast", "space"]
+    changes = ["commit -", "delete -", "cite more", "merge", "withdraw P1"]
+    for command in reads[..] + changes {
+      expect lab(command, "who,trial,rt\nP2,1,1\n") == damage_report("000001.segment")
+    }
+
+    expect read_file_bytes("lab/manifest") == manifest
+    write_file(path, sound)
+    expect output_of("rerun fast") == fast_rows
+  })
+}
+
+test "a file that isn't UTF-8 is refused, and not altered to fit" with scenarios {
+  with_store(() => {
+    expect run_command("lab commit -", input: concat([header, "P", [0xe9], ",1,drug,1,\n"]))
+      == refusal("the file isn't UTF-8")
+  })
+}
 
 test "a citation records its filter, columns, commit and checksum" with scenarios {
   with_trials(() => {
