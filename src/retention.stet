@@ -23,6 +23,7 @@ pub fn compact(history: History, pins: [Query]) -> History {
   // No old version or field is kept that no citation needs.
   claim every version in result.versions { is_all_needed(history.key, version, pins) }
 
+  // This says exactly what's kept, so that the space figures can compare two merges.
   claim result.versions == history.versions.filter_map(each => needed_part(history.key, each, pins))
 
   var versions = List<Version>()

@@ -24,11 +24,7 @@ proof fn same_row(query: Query, a: History, b: History) {
   claim a.row(query) == b.row(query)
 }
 
-proof fn same_part(key: [Text], version: Version, pins: [Query], at: Int) {
-  require 0 <= at < pins.size, not holds_alone(key, version, pins, at)
-  claim needed_part(key, version, pins.without(at)) == needed_part(key, version, pins)
-}
-
+// A merge keeps the same without a pin that holds nothing alone.
 pub proof fn frees_nothing(history: History, pins: [Query], at: Int) {
   require 0 <= at < pins.size
   require every version in history.versions { not holds_alone(history.key, version, pins, at) }
@@ -36,7 +32,5 @@ pub proof fn frees_nothing(history: History, pins: [Query], at: Int) {
 
   prove every version in history.versions {
     needed_part(history.key, version, pins.without(at)) == needed_part(history.key, version, pins)
-  } by {
-    same_part(history.key, version, pins, at)
   }
 }

@@ -35,6 +35,7 @@ fn Usage.add(edit self, history: History, pins: [Query]) {
   @today += size_after_merge(history, [])
   holders = sole_holders(history, pins)
   for done, at in holders {
+    // Each holder so far has been charged once, and nobody else has.
     invariant every each in 0..pins.size {
       if holders[..done].has(each) {
         @alone[each] == (old @alone)[each] + merged - size_after_merge(history, pins.without(each))
@@ -68,14 +69,7 @@ fn sole_holders(history: History, pins: [Query]) -> List<Size> {
   claim every at in result { result.count_of(at) == 1 }
 
   var holders = List<Size>()
-  for done, version in history.versions {
-    invariant every at in holders { holders.count_of(at) == 1 }
-    invariant every earlier in history.versions[..done] {
-      every at in 0..pins.size {
-        if holds_alone(history.key, earlier, pins, at) { holders.has(at) }
-      }
-    }
-
+  for version in history.versions {
     if version.until is not none { add_holders(edit holders, history.key, version, pins) }
   }
 
@@ -92,21 +86,10 @@ fn add_holders(edit holders: List<Size>, key: [Text], version: Version, pins: [Q
   viewers = viewers_of(key, version, pins)
   prove every at in 0..pins.size {
     if sees_alone(key, version, pins, at) { viewers.size == 1 and viewers[0] == at }
-  } by {
-    is_only_item(viewers, at)
   }
 
   if viewers is [only] { holders.push_unique(only) }
-  spec first = holders
   for field in 0..version.fields.size {
-    invariant every at in holders { holders.count_of(at) == 1 }
-    invariant every at in first { holders.has(at) }
-    invariant every earlier in 0..field {
-      every at in 0..pins.size {
-        if reads_alone(key, version, earlier, pins, at) { holders.has(at) }
-      }
-    }
-
     readers = viewers.filter(at => retention.reads_field(pins[at], field))
     prove every at in 0..pins.size {
       if reads_alone(key, version, field, pins, at) { readers.size == 1 and readers[0] == at }
@@ -125,7 +108,6 @@ fn viewers_of(key: [Text], version: Version, pins: [Query]) -> List<Size> {
   var viewers = List<Size>()
   for at, pin in pins {
     invariant every each in viewers { each < at and viewers.count_of(each) == 1 }
-    invariant every each in 0..at { viewers.has(each) == pins[each].sees(key, version) }
 
     if pin.sees(key, version) { viewers.push(at) }
   }

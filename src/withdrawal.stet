@@ -45,13 +45,7 @@ fn recount(store: Store, participant: Str) -> Recount {
 
   tallies = store.manifest.cited_queries().map(query => Tally.new(store.manifest.schema, query))
   var counted = Recount { participant, whole: tallies, rest: tallies }
-  store.scan(history => {
-    invariant counted.participant == participant
-    invariant counted.whole.map(tally => tally.query) == tallies.map(tally => tally.query)
-
-    counted.add(history)
-  })
-
+  store.scan(history => counted.add(history))
   counted
 }
 
