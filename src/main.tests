@@ -423,6 +423,7 @@ test "a retracted name never means anything again" with scenarios {
   with_trials(() => {
     _ = output_of(cite_fast)
     _ = output_of("retract fast")
+    _ = output_of(each("status", "merge", "withdraw P1"))
     expect output_of("citations") == ""
     expect lab(each("rerun fast", "retract fast")) == refusal(`"fast" has been retracted`)
     expect lab(cite_fast) == refusal(`the name "fast" has been used`)
