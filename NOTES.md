@@ -13,7 +13,7 @@
 
 ## Rules that must always hold
 1. A citation returns exactly its original rows and fields, whatever is corrected, deleted or merged
-   later. Only a withdrawal takes rows from it.
+   later, and whichever later version of the program reruns it. Only a withdrawal takes rows from it.
 2. Dropping a newer version never lets an older one slip into a citation, or into today's data.
 3. A merge leaves today's data as it is, and keeps no old row or field that no citation can see.
 4. Once a withdrawal has succeeded, no file holds that participant's rows, nobody else's are lost,
@@ -28,7 +28,10 @@
   old one still belongs to the first participant, in any citation that has it.
 - Keys are compared exactly, so `p1` isn't `P1`. A key's cell can't be empty, or have a space at
   either end.
-- Rows come in key order, with shorter cells first, so trial 2 is before trial 10.
+- Rows come in key order, with shorter cells first, so trial 2 is before trial 10. Length is in
+  bytes, so `P10` is before `Pé`.
+- A filter takes a cell as it's stored, so " 412" isn't a number, though `+412` and `4.12e2` are.
+  An exponent beyond ±2^56 counts as that limit, which is the one case where numbers aren't exact.
 - One bad line refuses a whole file: a repeated key, a new row that lacks a column, a row of a
   withdrawn participant, or a row to delete that isn't there.
 - A file that changes nothing makes no commit. Nor do citing, merging, retracting and withdrawing.

@@ -67,23 +67,49 @@ two. Scans stream from the disk. What's printed is held in memory, and so is a c
 about 25 times the size of its CSV.
 
 ## What's proved, checked and tested
-**Proved,** of any one row's history:
-- What a merge keeps gives each citation the same row and fields, or still no row. The same goes for
-  any query of today's data.
-- No query, cited or not, gains a row from a merge.
-- A merge keeps no old version that no citation sees, and no field of one that none of those uses.
-- Adding a later commit's versions changes no answer at an earlier commit.
-- Erasing a participant leaves no query a row of theirs, and changes nobody else's.
-- A comparison calls a row unchanged exactly when it is, and classifies every row of either answer.
+### Proved, of any one row's history
+- **Queries.** A row is picked exactly when a version that was current at the query's commit meets
+  every condition. Its cells are that version's, in the chosen order. Reading a `--where`, and
+  reading and ordering decimal numbers, are only tested.
+- **Commits.** Adding a commit's versions changes no answer at an earlier commit. From that commit
+  on, a query of a sound history sees what it wrote and nothing older.
+- **Merges.** What a merge keeps gives each citation the same row and fields, or still no row. The
+  same goes for any query of today's data. No query, cited or not, gains a row. No old version is
+  kept that no citation sees, and no field of one that none of those uses.
+- **Erasing** a participant leaves no query a row of theirs, and changes nobody else's.
+- **Comparisons.** Every row of either answer is classified. It's called unchanged, corrected or
+  added exactly when it is, and in a sound history the same goes for excluded and deleted.
+- **Space.** Each citation is charged the size of what a merge would keep of the row, less the size
+  of what it would keep without that citation. That the totals match the files is only tested.
 
-These say that answers stay the same. That a filter picks the right rows to begin with, and that the
-commands pass the right histories and citations to these rules, is only tested.
+A history is sound if nothing in it is later than the commit at hand, and only its newest version
+can be current. It's only tested that the files yield every row's history, once, sound and in key
+order, that the commands pass the right histories and citations to these rules, and that they print
+the answers rightly. The comparison that puts two keys in order is proved.
 
-**Checked on every run.** Each block that's read has to match its CRC. `rerun` and `compare` succeed
-only if the citation matches its checksum. A merge or a withdrawal reruns every citation from the
-new file before the old ones go.
+### Proved, of the commands
+- **A withdrawal** counts, for every citation, just those of its rows that are the participant's,
+  among the histories that it reads. It adds that to the count that the citation keeps.
+- **The wording** of a withdrawal's report has a line with the name and the count for each citation
+  that lost rows, and `rerun`'s notice gives the citation's total. That those reach the screen, and
+  that `verify`, `compare`, `citations` and `space` give the total too, is only tested.
+- **No change** alters a citation's name, query or published checksum, or drops one without
+  retracting it. The checksum that it's held to changes only when somebody withdraws, and no
+  withdrawal or retraction is forgotten. This covers each manifest that's passed on to be saved.
+  Writing it and reading it back are only tested.
 
-**Only tested:** the file format, CSV, the counts of withdrawn rows, the space figures, and that
-erased values leave the files. Generated studies run against a model that copies everything. Each
-command that writes is killed, loses power and meets a failing disk at its file operations, and runs
-beside other commands. A script checks a million rows against awk.
+### Checked on every run
+Each block that's read has to match its CRC. `rerun` and `compare` succeed only if the citation
+matches its checksum. A merge or a withdrawal reruns every citation from the new file before the old
+ones go, and a withdrawal first checks every one against its old checksum. It's proved that neither
+leaves a citation out.
+
+### Only tested
+The file format, CSV, which files a commit refuses, and that erased values leave the files.
+- Generated studies of up to 18 rows run against a model that copies everything, with blocks as
+  small as one row. One more study fills blocks of the real size, and a script checks a million rows
+  against awk.
+- Each command that writes is killed, loses power and meets a failing disk at its file operations.
+  All but `init` also run beside other commands.
+- fixtures/ has a store that the version of January 2027 wrote. Its citations have to return the same
+  bytes in every later version, before and after a merge. Never write it again to make a test pass.
