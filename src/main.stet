@@ -18,6 +18,12 @@ claim never uses files except [
   store.Store.remove_unlisted_files,
 ]
 
+// No command drops a segment until every citation has been rerun from the ones that are left.
+claim before store.Store.publish(opened, manifest) {
+  opened.manifest.segments.is_prefix_of(manifest.segments)
+    or store.check_citations(_, manifest) returned _
+}
+
 // Keeps versioned trial data, and the exact extracts that papers cite.
 data Options { store: cli.File, command: Command }
 
