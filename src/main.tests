@@ -75,7 +75,8 @@ test "a store is never made over other files" with scenarios {
 
 test "cleaning up leaves alone any file that isn't the store's" with scenarios {
   with_trials(() => {
-    path = "lab/{each("notes.txt", "000001.segment.bak", "old.segment", "manifest.bak")}"
+    name = each("notes.txt", "000001.segment.bak", "old.segment", "2027.segment", "manifest.bak")
+    path = "lab/{name}"
     write_file(path, "mine")
     _ = output_of("merge")
     expect read_file(path) == "mine"
@@ -283,6 +284,17 @@ test "a manifest that's restored by itself doesn't get the rows removed" with sc
     write_file("lab/manifest", backup)
     expect lab("merge") == damage_report("000001.segment")
     expect count_files_containing("sneezed") == 1
+  })
+}
+
+test "a manifest that's older than some commits doesn't get them removed" with scenarios {
+  with_trials(() => {
+    backup = read_file_bytes("lab/manifest") else panic("the test made a store")
+    _ = output_of("commit -", header + "P3,1,drug,1,yawned\n")
+    _ = output_of("commit -", header + "P4,1,drug,1,yawned\n")
+    write_file("lab/manifest", backup)
+    _ = lab("retract mistyped")
+    expect count_files_containing("yawned") == 2
   })
 }
 
