@@ -298,6 +298,42 @@ test "a manifest that's older than some commits doesn't get them removed" with s
   })
 }
 
+// Each of these writes a segment.
+type Change = commit | merge | withdraw
+type Changes = List<Change> where it.size <= 4
+
+// A single segment that the manifest doesn't list is just what an interrupted change leaves.
+type SeveralChanges = List<Change> where 2 <= it.size <= 4
+
+fn Change.run(self, newcomer: Str) -> CommandResult {
+  match self {
+    :commit => lab("commit -", header + "{newcomer},1,drug,1,\n")
+    :merge => lab("merge")
+    :withdraw => lab("withdraw {newcomer} --even-if-absent")
+  }
+}
+
+test "putting back an old manifest can be undone, whatever was run on it" (
+  earlier: Changes,
+  later: SeveralChanges,
+  unaware: Change,
+) with scenarios {
+  with_store(() => {
+    for at, change in earlier { expect change.run("A{at}").exit_code == 0 }
+    backup = read_file_bytes("lab/manifest") else panic("the test made a store")
+    for at, change in later { expect change.run("B{at}").exit_code == 0 }
+    _ = output_of("cite all")
+    published = output_of("rerun all")
+    newest = read_file_bytes("lab/manifest") else panic("the test made a store")
+
+    write_file("lab/manifest", backup)
+    exit_codes = [lab("query").exit_code, lab("verify").exit_code, unaware.run("C").exit_code]
+    write_file("lab/manifest", newest)
+    expect output_of("rerun all") == published
+    expect exit_codes == [3, 3, 3]
+  })
+}
+
 test "each affected citation says how many rows were withdrawn" (merges: Bool) with scenarios {
   with_trials(() => {
     for cite in [cite_fast, "cite all", "cite placebo --where arm=placebo"] { _ = output_of(cite) }
