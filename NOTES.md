@@ -44,6 +44,9 @@
 - A citation made after a withdrawal never had those rows, even if it's of an earlier commit.
 - A citation that fails its checksum blocks merges and withdrawals, until the store is restored or
   the citation is retracted.
+- A manifest that's older than the segments beside it stops every command, and nothing is removed.
+  The exception is one that's behind by a single segment, which looks like an interrupted change, so
+  the next change removes that segment. Restore a backup whole, into an empty folder.
 - Commands wait for each other, except that several can read at once.
 - CSV is printed exactly as stored, with no guard against a spreadsheet's formulas, since the
   checksum covers it.

@@ -6,7 +6,7 @@ import ./citation { Mismatch }
 import ./commands { Report, Selection }
 import ./history { Commit }
 import ./segment { Damaged }
-import ./store { Refused }
+import ./store { Outdated, Refused }
 
 // Once a store exists, only `publish` saves its manifest, so every command owes `keeps_promises`.
 claim never uses files except [
@@ -110,7 +110,7 @@ pub fn run_command_line(block_size: Size) -> u8 {
   options = cli.read<Options>("extracts") catch e { return cli.report(e) }
   report = run(options.store.path(), options.command, block_size) catch failure {
     exit_code = match failure {
-      io.Error(_) | Damaged(_) | Mismatch(_) => storage_failed
+      io.Error(_) | Damaged(_) | Mismatch(_) | Outdated(_) => storage_failed
       else => refused
     }
 

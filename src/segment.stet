@@ -20,10 +20,15 @@ pub Damaged is Shown {
   fn text(self) -> Text { "the store's file {@file_name} is damaged" }
 }
 
-pub fn Segment.file_name(self) -> Text { "{@number.zero_pad(6)}.segment" }
+pub fn Segment.file_name(self) -> Text { file_name_of(@number) }
 
-pub fn is_file_name(name: Str) -> Bool {
-  name.strip_suffix(".segment") is some(number) and number.to_u64() is not none
+fn file_name_of(number: Size) -> Text { "{number.zero_pad(6)}.segment" }
+
+// Returns none if no segment's file could have that name.
+pub fn number_of(file_name: Str) -> Size? {
+  digits = try file_name.strip_suffix(".segment")
+  number = try Size.of(try digits.to_int())
+  if file_name_of(number) == file_name { number } else { none }
 }
 
 pub fn Segment.size(self) -> Size {

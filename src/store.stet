@@ -42,6 +42,16 @@ pub Refused is Shown {
   fn text(self) -> Text { @reason }
 }
 
+// The folder has a segment that was written after this manifest had been replaced.
+pub data Outdated { file_name: Text }
+
+pub Outdated is Shown {
+  fn text(self) -> Text {
+    "the store's file {@file_name} is newer than its manifest. Put back the latest manifest, "
+      + "or restore a whole backup into an empty folder"
+  }
+}
+
 // Holds the store's lock until it's dropped.
 pub type Store {
   pub readonly folder: Path,
@@ -81,14 +91,24 @@ fn open(folder: Path, block_size: Size, shared: Bool) -> Store {
   manifest = decode_manifest(io.read("{folder}/{manifest_name}"))
     else fail Damaged { file_name: manifest_name }
 
-  // A manifest that was restored by itself would make the only copy of the rows look like litter.
+  check_files(folder, manifest)
+  Store { folder, manifest, block_size, lock }
+}
+
+// A manifest that was restored by itself would make the only copy of the rows look like litter.
+fn check_files(folder: Path, manifest: Manifest) {
   for listed in manifest.segments {
     if io.stat("{folder}/{listed.file_name()}")?.size != listed.size() {
       fail Damaged { file_name: listed.file_name() }
     }
   }
 
-  Store { folder, manifest, block_size, lock }
+  // An interrupted change can leave the next segment behind, but never one after that.
+  for file_name in io.list_names(folder) {
+    if segment.number_of(file_name) is some(number) and number > manifest.next_segment {
+      fail Outdated { file_name }
+    }
+  }
 }
 
 pub fn Store.scan<E>(self, visit: fn(History) fails E) {
@@ -187,7 +207,8 @@ fn Store.remove_unlisted_files(self) {
   io.sync(@folder)
   listed = Set.of(@manifest.segments.map(each => each.file_name()))
   for name in io.list_names(@folder) {
-    if file_trees.is_unfinished(name) or (segment.is_file_name(name) and not listed.has(name)) {
+    is_segment = segment.number_of(name) is not none
+    if file_trees.is_unfinished(name) or (is_segment and not listed.has(name)) {
       io.remove("{@folder}/{name}")
     }
   }
