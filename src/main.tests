@@ -390,6 +390,20 @@ test "a mistyped participant isn't taken for withdrawn" with scenarios {
   })
 }
 
+test "an id with a stray space is never said to have withdrawn" with scenarios {
+  with_trials(() => {
+    expect lab("withdraw 'P1 ' {each("--even-if-absent", "")}")
+      == refusal("the id is empty, or has a space or an invisible character at one end")
+  })
+}
+
+test "a byte-order mark can't hide a row from its participant's withdrawal" with scenarios {
+  with_trials(() => {
+    expect lab("commit -", header + "\u{feff}P1,3,drug,1,\n")
+      == refusal("line 2: the participant's id has an invisible character at one end")
+  })
+}
+
 test "a withdrawal doesn't give wrong rows a new checksum" with scenarios {
   with_trials(() => {
     _ = output_of(cite_fast)
