@@ -404,6 +404,38 @@ test "a byte-order mark can't hide a row from its participant's withdrawal" with
   })
 }
 
+// What a paste or an export can leave beside an id, unseen.
+table Stray       | text: Str {
+  space           | " "
+  no_break_space  | "\u{a0}"
+  tab             | "\t"
+  carriage_return | "\r"
+  end_of_file     | "\u{1a}"
+  byte_order_mark | "\u{feff}"
+  zero_width      | "\u{200b}"
+  left_to_right   | "\u{200e}"
+  soft_hyphen     | "\u{ad}"
+}
+
+data Padding { leading: Stray?, trailing: Stray? }
+
+fn Padding.around(self, id: Str) -> Text { "{@leading?.text else ""}{id}{@trailing?.text else ""}" }
+
+test "once a withdrawal succeeds, no row is left that looks like the participant's" (
+  in_file: Padding,
+  in_request: Padding?,
+) with scenarios {
+  with_trials(() => {
+    stored = in_file.around("P1")
+    requested = in_request?.around("P1") else "P1"
+    committed = lab("commit -", header + extract.line_of([stored, "3", "drug", "1", ""]))
+    withdrawn = lab("withdraw '{requested}' --even-if-absent")
+    if withdrawn.exit_code == 0 { expect output_of("query --columns who") == "who\nP2\n" }
+    expect committed.exit_code == Int(stored != "P1")
+    expect withdrawn.exit_code == Int(requested != "P1")
+  })
+}
+
 test "a withdrawal doesn't give wrong rows a new checksum" with scenarios {
   with_trials(() => {
     _ = output_of(cite_fast)
