@@ -27,7 +27,8 @@
 - A key can't be corrected. To move a row to another participant, delete it and add it again. The
   old one still belongs to the first participant, in any citation that has it.
 - Keys are compared exactly, so `p1` isn't `P1`. A key's cell can't be empty, or have a space at
-  either end.
+  either end. A new row's participant can't have an invisible character there either, such as a
+  byte-order mark.
 - Rows come in key order, with shorter cells first, so trial 2 is before trial 10. Length is in
   bytes, so `P10` is before `Pé`.
 - A filter takes a cell as it's stored, so " 412" isn't a number, though `+412` and `4.12e2` are.
@@ -37,7 +38,8 @@
 - A file that changes nothing makes no commit. Nor do citing, merging, retracting and withdrawing.
 - A citation's name is one word, and is never used twice.
 - Withdrawing a participant who has no stored rows is refused as a likely typo, unless
-  `--even-if-absent` is given. Withdrawing one again succeeds.
+  `--even-if-absent` is given, and even then if no new row could have that id. Withdrawing one again
+  succeeds.
 - A withdrawal that was interrupted may leave old files, until it or any other change is run again.
 - A withdrawal removes the store's files. It can't reach backups, the lab's CSV files, a mention in
   someone else's row, or blocks that the disk has freed.

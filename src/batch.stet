@@ -2,7 +2,7 @@
 import csv
 import unicode
 import ./history { Commit, History, Version }
-import ./schema { Column, Key, Schema, key_precedes }
+import ./schema { Column, Key, Schema, is_padded, key_precedes }
 import ./segment
 import ./store { Refused, Store }
 
@@ -59,6 +59,11 @@ pub fn commit_rows(edit store: Store, text: Str) -> Outcome {
     row = batch.rows[at]
     if store.manifest.withdrawn.has(row.key[0]) {
       fail row.refusal("\"{row.key[0]}\" has withdrawn")
+    }
+
+    // An old store may have such rows already, and they can still be corrected or deleted.
+    if current is none and is_padded(row.key[0]) {
+      fail row.refusal("the participant's id has an invisible character at one end")
     }
 
     var fields = if current is some(version) { version.fields } else { no_fields }

@@ -1,7 +1,17 @@
 // The table's columns, and the keys that identify its rows.
+import unicode
 
 // The first cell of a key is the participant, so a row can't move from one to another.
 pub type Key = List<Text> where it.size > 0
+
+// Such an id looks like another one, and withdrawing either would miss the other's rows.
+pub fn is_padded(participant: Str) -> Bool {
+  participant != unicode.trim_where(participant, c => {
+    c.is_space() or c.is_unsafe_to_print() or unicode.is_default_ignorable(c)
+  })
+}
+
+expect not is_padded(each("P1", "Pé", "P 1", "علی\u{200c}رضا"))
 
 // Where a row keeps a column: in its key, which never changes, or in each of its versions.
 pub type Column = key(Size) | field(Size)

@@ -1,5 +1,7 @@
 import system { FakeDisk }
 import ./batch
+import ./history { Version }
+import ./commands
 
 with Fs, Disk, FileInfo, FileControl = FakeDisk.new()
 
@@ -37,4 +39,17 @@ test "a rewrite that spoils just one citation is never published" {
 fn spoil(take history: History, field: Int) -> History {
   history.versions[0].fields[field] = "wrong"
   history
+}
+
+test "a padded id that an old store has can still be corrected, deleted and withdrawn" {
+  id = "\u{feff}P1"
+  schema = Schema.new(["who"], ["rt"])
+  row = History { key: [id], versions: [Version { since: 1, until: none, fields: ["400"] }] }
+  create("lab", schema)
+  segments = [segment.write("lab", 1, 1, 100, add => add(row))]
+  save_manifest("lab", Manifest { schema, head: 1, segments, next_segment: 2 })
+
+  _ = commands.commit("lab", "who,rt\n{id},410\n", 100)
+  _ = commands.delete("lab", "who\n{id}\n", 100)
+  expect commands.withdraw("lab", id, false, 100).output == "{id} has withdrawn: 1 row erased\n"
 }

@@ -2,6 +2,7 @@
 import ./citation { Citation }
 import ./extract { Tally, add_to_each }
 import ./history { History, Query }
+import ./schema { is_padded }
 import ./store { Refused, Store }
 
 // `removed` has the number of rows that each citation lost, in the manifest's order. `scanned` has
@@ -78,13 +79,7 @@ pub fn withdraw(edit store: Store, participant: Str, even_if_absent: Bool) -> Er
   claim if succeeds { store.manifest.withdrawn.has(participant) }
 
   counted = recount(store, participant)
-
-  // If a mistyped id succeeded, the lab would believe that the real participant's rows were gone.
-  if counted.rows == 0 and not even_if_absent {
-    fail Refused {
-      reason: "no rows of \"{participant}\" are stored. If that id is right, add --even-if-absent",
-    }
-  }
+  if counted.rows == 0 { check_absent_id(participant, even_if_absent) }
 
   var planned = store.manifest
   var removed = List<Size>()
@@ -103,6 +98,19 @@ pub fn withdraw(edit store: Store, participant: Str, even_if_absent: Bool) -> Er
   planned.withdrawn.add(participant)
   store.rewrite(planned, history => erase(history, participant))
   Erased { rows: counted.rows, removed, scanned: counted.scanned }
+}
+
+// If a mistyped id succeeded, the lab would believe that the real participant's rows were gone.
+fn check_absent_id(participant: Str, even_if_absent: Bool) {
+  if participant.is_empty() or is_padded(participant) {
+    fail Refused { reason: "the id is empty, or has a space or an invisible character at one end" }
+  }
+
+  if not even_if_absent {
+    fail Refused {
+      reason: "no rows of \"{participant}\" are stored. If that id is right, add --even-if-absent",
+    }
+  }
 }
 
 fn erase(history: History, participant: Str) -> History {
