@@ -1,3 +1,4 @@
+import file_details
 import system { FakeDisk }
 import ./batch
 import ./history { Version }
@@ -52,4 +53,22 @@ test "a padded id that an old store has can still be corrected, deleted and with
   _ = commands.commit("lab", "who,rt\n{id},410\n", 100)
   _ = commands.delete("lab", "who\n{id}\n", 100)
   expect commands.withdraw("lab", id, false, 100).output == "{id} has withdrawn: 1 row erased\n"
+}
+
+test "a change keeps the permissions that the store's files were given" {
+  create("lab", Schema.new(["who"], ["rt"]))
+  _ = commands.commit("lab", "who,rt\nP1,400\nP2,480\n", 100)
+  mode = each(0o600, 0o660)
+  for name in io.list_names("lab") { file_details.chmod("lab/{name}", mode) }
+
+  _ = match each("commit", "delete", "withdraw", "merge") {
+    "commit" => commands.commit("lab", "who,rt\nP1,410\n", 100)
+    "delete" => commands.delete("lab", "who\nP1\n", 100)
+    "withdraw" => commands.withdraw("lab", "P1", false, 100)
+    else => commands.merge("lab", 100)
+  }
+
+  for name in io.list_names("lab") {
+    expect (name, file_details.metadata("lab/{name}", follow: false)?.mode) == (name, mode)
+  }
 }
