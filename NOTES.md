@@ -49,6 +49,7 @@
 - A manifest that's older than the segments beside it stops every command, and nothing is removed.
   The exception is one that's behind by a single segment, which looks like an interrupted change, so
   the next change removes that segment. Restore a backup whole, into an empty folder.
+- A new segment gets the manifest's permissions, so a store that's made private or shared stays so.
 - Commands wait for each other, except that several can read at once.
 - CSV is printed exactly as stored, with no guard against a spreadsheet's formulas, since the
   checksum covers it.

@@ -8,6 +8,9 @@ import ./schema { Key, key_precedes }
 
 pub const default_block_size = 64 << 10
 
+// The file that lists a folder's segments.
+pub const manifest_name = "manifest"
+
 // A segment's index is kept in the manifest, so its file has nothing in it but histories.
 pub data Segment { number: Size, commit: Commit, blocks: List<Block> }
 
@@ -38,7 +41,7 @@ pub fn Segment.size(self) -> Size {
 pub fn stored_size(history: History) -> Size { bytes.encode(history).size }
 
 // Saves the histories that `fill` passes on, which have to be in key order. The file and its name
-// are durable when this returns.
+// are durable when this returns. It gets the manifest's permissions, so a private store stays so.
 pub fn write<E>(
   folder: Path,
   number: Size,
@@ -48,7 +51,7 @@ pub fn write<E>(
 ) -> Segment {
   var segment = Segment { number, commit, blocks: [] }
   path: Path = "{folder}/{segment.file_name()}"
-  file = io.create_new(path, replacing: none)
+  file = io.create_new(path, replacing: "{folder}/{manifest_name}")
   var block = List<u8>(), last_key = List<Text>()
   {
     fill(history => {

@@ -8,9 +8,7 @@ import ./citation { Citation }
 import ./extract { Fingerprint, Tally }
 import ./history { Commit, History, Query }
 import ./schema { Schema }
-import ./segment { Damaged, Segment }
-
-const manifest_name = "manifest"
+import ./segment { Damaged, Segment, manifest_name }
 
 pub data Manifest {
   schema: Schema,
