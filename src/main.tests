@@ -90,6 +90,17 @@ test "a damaged manifest is reported" (position: u16) with scenarios {
   })
 }
 
+test "a store that has lost its manifest is damaged, and isn't a mistyped folder" with scenarios {
+  with_trials(() => {
+    scenarios.remove_file("lab/manifest")
+    expect lab(each("verify", "query", "merge", "withdraw P1")) == damage_report("manifest")
+    expect count_files_containing("sneezed") == 1
+    for path in ["nowhere", "lab/000001.segment"] {
+      expect run_command("{path} verify") == refusal("there's no store in that folder")
+    }
+  })
+}
+
 test "rows are added, corrected and deleted, and earlier commits stay readable" with scenarios {
   with_trials(() => {
     expect output_of("commit -", "rt,trial,who\n410,1,P1\n650,2,P1\n")
