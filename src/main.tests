@@ -101,6 +101,21 @@ test "a store that has lost its manifest is damaged, and isn't a mistyped folder
   })
 }
 
+test "verify names any file that's lost, cut short or added to" (size: u8?) with scenarios {
+  with_trials(() => {
+    _ = output_of("delete -", "who,trial\nP1,2\n")
+    name = each("manifest", "000001.segment", "000002.segment")
+    sound = read_file_bytes("lab/{name}") else panic("the test made that file")
+    match size {
+      none => scenarios.remove_file("lab/{name}")
+      some(kept) => write_file("lab/{name}", concat([sound, " ".repeat(kept)])[..kept])
+    }
+
+    is_sound = read_file_bytes("lab/{name}") == sound
+    expect lab("verify") == if is_sound { CommandResult {} } else { damage_report(name) }
+  })
+}
+
 test "rows are added, corrected and deleted, and earlier commits stay readable" with scenarios {
   with_trials(() => {
     expect output_of("commit -", "rt,trial,who\n410,1,P1\n650,2,P1\n")
