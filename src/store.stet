@@ -82,6 +82,7 @@ pub fn open_to_change(folder: Path, block_size: Size = segment.default_block_siz
 
 fn open(folder: Path, block_size: Size, shared: Bool) -> Store {
   if not io.exists("{folder}/{manifest_name}") {
+    if has_segments(folder) { fail Damaged { file_name: manifest_name } }
     fail Refused { reason: "there's no store in that folder" }
   }
 
@@ -91,6 +92,11 @@ fn open(folder: Path, block_size: Size, shared: Bool) -> Store {
 
   check_files(folder, manifest)
   Store { folder, manifest, block_size, lock }
+}
+
+fn has_segments(folder: Path) -> Bool {
+  io.stat(folder)?.kind == :folder
+    and io.list_names(folder).any(name => segment.number_of(name) is not none)
 }
 
 // A manifest that was restored by itself would make the only copy of the rows look like litter.
