@@ -1,0 +1,27 @@
+#!/bin/sh
+# Runs a table with 10,000 fields through the built program, $PROGRAM. A command needs a second or
+# two, but minutes if its work on a row grows as the square of the number of fields.
+set -eu
+
+lab() { (ulimit -t 30; "$PROGRAM" lab "$@") || { echo "$1 failed, or took too long" >&2; exit 1; }; }
+
+awk 'BEGIN {
+  printf "participant"
+  for (q = 1; q <= 10000; q++) printf ",q%d", q
+  for (p = 1; p <= 40; p++) {
+    printf "\nP%d", p
+    for (q = 1; q <= 10000; q++) printf ",%d", (p + q) % 7
+  }
+  print ""
+}' > answers.csv
+
+lab init --key participant --fields "$(head -n 1 answers.csv | cut -d , -f 2-)"
+lab commit answers.csv
+
+# One score is worked out again after each paper, so each holds its own version of every row.
+for paper in $(seq 10); do
+  lab cite "paper$paper" > out
+  (echo participant,q1; seq -f "P%g,rescored $paper" 40) | lab commit -
+done
+
+lab space > out
