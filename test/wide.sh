@@ -24,4 +24,23 @@ for paper in $(seq 10); do
   (echo participant,q1; seq -f "P%g,rescored $paper" 40) | lab commit -
 done
 
+# Every command that reads or writes rows has the same limit.
+lab merge
+lab rerun paper1 > out
+cmp out answers.csv
+lab compare paper1 > out
+test "$(grep -c '^now,' out)" = 40
+
 lab space > out
+alone=$(awk '$1 == "paper5" { gsub(",", ""); print $NF }' out)
+size_before=$(cat lab/*.segment | wc -c)
+lab retract paper5
+lab merge
+test "$alone" -gt 0
+test "$(cat lab/*.segment | wc -c)" = $((size_before - alone))
+
+lab query --where 'q10000<3' > some.csv
+lab delete some.csv
+lab withdraw P7 > out
+test "$(grep -c ': 1 row removed, 39 left' out)" = 10
+lab verify
