@@ -1,5 +1,6 @@
 // Decides what a merge keeps of a row. A pin is the query of a citation.
 import ./history { History, Query, Version }
+import ./schema { Column }
 
 part retention_proof
 
@@ -83,7 +84,7 @@ spec fn is_read(key: [Text], version: Version, field: Int, pins: [Query]) -> Boo
   any pin in pins { pin.sees(key, version) and names_field(pin, field) }
 }
 
-spec fn names_field(query: Query, at: Int) -> Bool {
+pub spec fn names_field(query: Query, at: Int) -> Bool {
   (any column in query.columns { column is :field(field) and field == at })
     or any condition in query.conditions { condition.column is :field(field) and field == at }
 }
@@ -101,17 +102,35 @@ fn trim(key: [Text], version: Version, pins: [Query]) -> Version? {
   if version.until is none { return version }
   if not pins.any(pin => pin.sees(key, version)) { return none }
 
+  var is_needed = List.filled(version.fields.size, false)
+  for done, pin in pins {
+    // The marks are on just the fields that the pins so far read.
+    invariant is_needed.size == version.fields.size
+    invariant every at, mark in is_needed { mark == is_read(key, version, at, pins[..done]) }
+
+    if pin.sees(key, version) { mark_fields_read(edit is_needed, pin) }
+  }
+
   fields = List<Text?>.filled_by(version.fields.size, at => {
-    is_needed = pins.any(pin => reads_field(pin, at) and pin.sees(key, version))
-    if is_needed { version.fields[at] } else { none }
+    if is_needed[at] { version.fields[at] } else { none }
   })
 
   Version { since: version.since, until: version.until, fields }
 }
 
 // A rerun applies the filter again, so it needs the filter's fields as well as the chosen ones.
-pub fn reads_field(query: Query, at: Size) -> Bool {
-  query.columns.has(:field(at)) or query.conditions.any(each => each.column == :field(at))
+// They're marked in one pass, since a search for each would be slow in a table with many columns.
+pub fn mark_fields_read(edit marks: List<Bool>, query: Query) {
+  claim marks.size == old marks.size
+    and every at in 0..marks.size { marks[at] == ((old marks)[at] or names_field(query, at)) }
+
+  for column in query.columns { mark_field(edit marks, column) }
+  for condition in query.conditions { mark_field(edit marks, condition.column) }
+}
+
+// As in `Version.cell`, a field that isn't there is never read.
+fn mark_field(edit marks: List<Bool>, column: Column) {
+  if column is :field(at) and at < marks.size { marks[at] = true }
 }
 
 // The pin at `at` is the only one that sees this old version, or that reads one of its fields.

@@ -1,7 +1,7 @@
 // What the stored bytes are kept for. Each figure comes from running the merge's own rule and
 // measuring what it would write, so it's exact.
 import ./history { History, Query, Version }
-import ./retention { holds_alone, reads_alone, sees_alone }
+import ./retention { holds_alone, names_field, reads_alone, sees_alone }
 import ./segment
 import ./store { Store }
 
@@ -89,8 +89,20 @@ fn add_holders(edit holders: List<Size>, key: [Text], version: Version, pins: [Q
   }
 
   if viewers is [only] { holders.push_unique(only) }
+
+  var reads = List.filled(pins.size, List<Bool>())
+  for done, at in viewers {
+    // Each viewer so far has its marks, at its pin's position.
+    invariant reads.size == pins.size
+    invariant every each in viewers[..done] {
+      reads[each] == fields_read(pins[each], version.fields.size)
+    }
+
+    reads[at] = fields_read(pins[at], version.fields.size)
+  }
+
   for field in 0..version.fields.size {
-    readers = viewers.filter(at => retention.reads_field(pins[at], field))
+    readers = viewers.filter(at => reads[at][field])
     prove every at in 0..pins.size {
       if reads_alone(key, version, field, pins, at) { readers.size == 1 and readers[0] == at }
     } by {
@@ -99,6 +111,14 @@ fn add_holders(edit holders: List<Size>, key: [Text], version: Version, pins: [Q
 
     if readers is [only] { holders.push_unique(only) }
   }
+}
+
+fn fields_read(pin: Query, field_count: Size) -> List<Bool> {
+  claim result.size == field_count and every at, mark in result { mark == names_field(pin, at) }
+
+  var marks = List.filled(field_count, false)
+  retention.mark_fields_read(edit marks, pin)
+  marks
 }
 
 fn viewers_of(key: [Text], version: Version, pins: [Query]) -> List<Size> {

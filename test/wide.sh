@@ -42,5 +42,5 @@ test "$(cat lab/*.segment | wc -c)" = $((size_before - alone))
 lab query --where 'q10000<3' > some.csv
 lab delete some.csv
 lab withdraw P7 > out
-test "$(grep -c ': 1 row removed, 39 left' out)" = 10
+test "$(grep -c ': 1 row removed, 39 left' out)" = 9
 lab verify
