@@ -95,8 +95,9 @@ the answers rightly. The comparison that puts two keys in order is proved.
   that `verify`, `compare`, `citations` and `space` give the total too, is only tested.
 - **No change** alters a citation's name, query or published checksum, or drops one without
   retracting it. The checksum that it's held to changes only when somebody withdraws, and no
-  withdrawal or retraction is forgotten. This covers each manifest that's passed on to be saved.
-  Writing it and reading it back are only tested.
+  withdrawal or retraction is forgotten. The earliest readable commit never moves back. This covers
+  each manifest that's passed on to be saved. Writing it and reading it back are only tested, and so
+  is refusing a used name, a withdrawn participant's rows, or a commit that's been merged away.
 
 ### Checked on every run
 Each block that's read has to match its CRC. `rerun` and `compare` succeed only if the citation

@@ -287,6 +287,8 @@ test "a commit that's been merged away can't be read or cited" with scenarios {
     _ = output_of("commit -", "who,trial,rt\nP1,1,900\n")
     _ = output_of("cite in_time --at 1")
     _ = output_of("merge")
+    _ = output_of("cite spare")
+    _ = output_of(each("status", "retract spare", "withdraw P9 --even-if-absent"))
     expect output_of("rerun in_time") == header + first_rows
     expect lab("{each("query", "cite too_late")} --at 1")
       == refusal("before commit 2, only citations have been kept")

@@ -187,7 +187,8 @@ pub fn Store.publish(edit self, take manifest: Manifest) {
 }
 
 // What every change has to leave standing. A citation goes only by being retracted, and what it
-// returns changes only when somebody withdraws. No retraction or withdrawal is forgotten.
+// returns changes only when somebody withdraws. No retraction or withdrawal is forgotten, and a
+// commit that a merge has thinned out never becomes readable again.
 spec fn keeps_promises(was: Manifest, now: Manifest) -> Bool {
   is_withdrawal = now.withdrawn.size > was.withdrawn.size
   keeps_citations = every cited in was.citations {
@@ -199,6 +200,7 @@ spec fn keeps_promises(was: Manifest, now: Manifest) -> Bool {
   keeps_citations
     and now.schema == was.schema
     and now.head >= was.head
+    and now.horizon >= min(was.horizon, was.head)
     and (every name in was.retracted { now.retracted.has(name) })
     and every participant in was.withdrawn { now.withdrawn.has(participant) }
 }
