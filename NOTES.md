@@ -10,6 +10,17 @@
   citation returns, since a rerun applies the filter again. So are the key's columns.
 - **Can a citation be given up?** The spec asks what each holds alone, which only matters if it can.
   So there's `retract`, and the name can never be used again.
+- **May the published checksum outlast a withdrawal?** It does, since the paper prints it. But with
+  the rows that remain, it lets someone confirm a guess at those removed, so a lone reaction time can
+  be recovered. Dropping it would only help where it was never published.
+- **Is `p2` the same participant as `P2`?** No, so withdrawing one neither erases nor bars the other.
+  The same goes for two encodings of `é`. A commit could instead refuse ids that differ only so.
+- **Should a header that's repeated inside a file be refused?** It's taken as a row, so
+  `cat a.csv b.csv` commits a participant named after the column.
+- **Must a store be usable from several machines at once?** It's built for one. On a network drive,
+  its lock may not keep out another machine's commands. A lock on a file would.
+- **May a column be named `change`?** It may, and `compare` then prints two columns of that name,
+  its own first. The alternative is to refuse the name in `init`.
 
 ## Rules that must always hold
 1. A citation returns exactly its original rows and fields, whatever is corrected, deleted or merged
@@ -33,6 +44,9 @@
   bytes, so `P10` is before `Pé`.
 - A filter takes a cell as it's stored, so " 412" isn't a number, though `+412` and `4.12e2` are.
   An exponent beyond ±2^56 counts as that limit, which is the one case where numbers aren't exact.
+- A filter's value loses the spaces at its ends, so `note=late ` finds "late" and not "late ". Any
+  quotes in it, or an `and`, are part of the value.
+- An option that's given twice counts only the last time, apart from `--where`.
 - One bad line refuses a whole file: a repeated key, a new row that lacks a column, a row of a
   withdrawn participant, or a row to delete that isn't there.
 - A file that changes nothing makes no commit. Nor do citing, merging, retracting and withdrawing.
@@ -42,7 +56,8 @@
   succeeds.
 - A withdrawal that was interrupted may leave old files, until it or any other change is run again.
 - A withdrawal removes the store's files. It can't reach backups, the lab's CSV files, a mention in
-  someone else's row, or blocks that the disk has freed.
+  someone else's row, or blocks that the disk has freed. If a segment has been replaced by a link,
+  only the link goes.
 - A citation made after a withdrawal never had those rows, even if it's of an earlier commit.
 - A citation that fails its checksum blocks merges and withdrawals, until the store is restored or
   the citation is retracted.

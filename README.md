@@ -62,6 +62,8 @@ a CRC for each block of each segment. A merge or a withdrawal rewrites all the s
 needs room for a second copy. Each version records when it ended as well as when it began, which is
 why dropping a newer one can't uncover it. src/retention.stet decides what a merge keeps.
 
+Back up the whole folder, and restore it into an empty one.
+
 With a million rows, a commit of them all takes about a second, and a merge with 20 citations about
 two. Scans stream from the disk. What's printed is held in memory, and so is a commit's input, at
 about 25 times the size of its CSV.
@@ -106,10 +108,11 @@ ones go, and a withdrawal first checks every one against its old checksum. It's 
 leaves a citation out.
 
 ### Only tested
-The file format, CSV, which files a commit refuses, and that erased values leave the files.
+The file format, CSV, which files and ids are refused, which files are cleaned up, their
+permissions, and that erased values leave the files.
 - Generated studies of up to 18 rows run against a model that copies everything, with blocks as
-  small as one row. One more study fills blocks of the real size, and a script checks a million rows
-  against awk.
+  small as one row. One more study fills blocks of the real size, a script checks a million rows
+  against awk, and another runs a table of 10,000 fields.
 - Each command that writes is killed, loses power and meets a failing disk at its file operations.
   All but `init` also run beside other commands.
 - fixtures/ has a store that the version of January 2027 wrote. Its citations have to return the same
