@@ -326,6 +326,30 @@ test "a manifest that's older than some commits doesn't get them removed" with s
   })
 }
 
+test "a manifest that's one commit behind stops every command, and loses nothing" with scenarios {
+  with_trials(() => {
+    _ = output_of(cite_fast)
+    backup = read_file_bytes("lab/manifest") else panic("the test made a store")
+    _ = output_of(each("commit -", "delete -"), "who,trial,rt\nP1,1,410\n")
+    today = output_of("query")
+    newest = read_file_bytes("lab/manifest") else panic("the test made a store")
+
+    write_file("lab/manifest", backup)
+    reads = ["query", "status", "citations", "rerun fast", "verify", "compare fast", "space"]
+    changes = ["retract nosuch", "commit -", "delete -", "cite more", "merge", "withdraw P1"]
+    for command in reads[..] + changes {
+      expect lab(command, "who,trial,rt\nP2,1,1\n") == CommandResult {
+        exit_code: 3,
+        stderr: "extracts: the store's file 000002.segment is newer than its manifest. "
+          + "Put back the latest manifest, or restore a whole backup into an empty folder\n",
+      }
+    }
+
+    write_file("lab/manifest", newest)
+    expect output_of("query") == today
+  })
+}
+
 // Each of these writes a segment.
 type Change = commit | merge | withdraw
 type Changes = List<Change> where it.size <= 4
