@@ -1,6 +1,7 @@
 // Kills the real main, cuts its power, fails its disk and runs it beside itself.
 import server/scenarios {
-  check_all_or_nothing, check_concurrent, count_files_containing, remove_file, run_command,
+  check_all_or_nothing, check_concurrent, count_files_containing, power_loss, read_file_bytes,
+  remove_file, run_command, write_file,
 }
 import ./main
 
@@ -64,5 +65,30 @@ test "once a withdrawal succeeds, no failed command has left a copy of the rows"
     expect run_command("lab withdraw P1").exit_code == 0
     expect count_files_containing("private") == 0
     expect run_command("lab rerun fast").stdout == "who,trial,rt,note\nP3,1,300,\n"
+  })
+}
+
+test "whatever fails, a manifest from before a reported change is refused" with scenarios {
+  set_time_limit(120s)
+  command = each(Command.commit, Command.delete, Command.merge, Command.withdraw)
+  with_study(() => {
+    backup = read_file_bytes("lab/manifest") else panic("the test made a store")
+    var exit_code = 0
+    simulate(() => { exit_code = run_command(command.arguments).exit_code })
+
+    // A second try may find that the first took effect. Then only a deletion is refused.
+    if exit_code != 0 {
+      has_taken_effect = read_file_bytes("lab/manifest") != backup
+      expect run_command(command.arguments).exit_code
+        == Int(command is :delete and has_taken_effect)
+    }
+
+    power_loss()
+    answers = reads.map(each => run_command(each))
+    newest = read_file_bytes("lab/manifest") else panic("the test made a store")
+    write_file("lab/manifest", backup)
+    expect run_command("lab retract nosuch").exit_code == 3
+    write_file("lab/manifest", newest)
+    expect reads.map(each => run_command(each)) == answers
   })
 }

@@ -48,6 +48,8 @@ fn damage_report(file_name: Str) -> CommandResult {
   CommandResult { exit_code: 3, stderr: "extracts: the store's file {file_name} is damaged\n" }
 }
 
+fn all_files() -> Map<Text, List<u8>> { scenarios.main_host().edit_disk(disk => disk.files) }
+
 fn flip_bit(path: Str, position: Int) {
   var contents = read_file_bytes(path) else panic("the test made that file")
   at = position % contents.size
@@ -353,9 +355,7 @@ test "a manifest that's one commit behind stops every command, and loses nothing
 // Each of these writes a segment.
 type Change = commit | merge | withdraw
 type Changes = List<Change> where it.size <= 4
-
-// A single segment that the manifest doesn't list is just what an interrupted change leaves.
-type SeveralChanges = List<Change> where 2 <= it.size <= 4
+type SomeChanges = List<Change> where 1 <= it.size <= 4
 
 fn Change.run(self, newcomer: Str) -> CommandResult {
   match self {
@@ -367,19 +367,25 @@ fn Change.run(self, newcomer: Str) -> CommandResult {
 
 test "putting back an old manifest can be undone, whatever was run on it" (
   earlier: Changes,
-  later: SeveralChanges,
+  later: SomeChanges,
   unaware: Change,
+  copies_whole_backup: Bool,
 ) with scenarios {
   with_store(() => {
     for at, change in earlier { expect change.run("A{at}").exit_code == 0 }
-    backup = read_file_bytes("lab/manifest") else panic("the test made a store")
+    backup = all_files()
     for at, change in later { expect change.run("B{at}").exit_code == 0 }
     _ = output_of("cite all")
     published = output_of("rerun all")
     newest = read_file_bytes("lab/manifest") else panic("the test made a store")
 
-    write_file("lab/manifest", backup)
+    for path, contents in backup {
+      if copies_whole_backup or path == "lab/manifest" { write_file(path, contents) }
+    }
+
+    files = all_files()
     exit_codes = [lab("query").exit_code, lab("verify").exit_code, unaware.run("C").exit_code]
+    expect all_files() == files
     write_file("lab/manifest", newest)
     expect output_of("rerun all") == published
     expect exit_codes == [3, 3, 3]

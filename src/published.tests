@@ -1,6 +1,6 @@
 // Reruns the citations in a store that the version of January 2027 wrote. If one of these fails,
 // the change would break papers that are already published, so mend the code and not the fixture.
-import server/scenarios { CommandResult, run_command, write_file }
+import server/scenarios { CommandResult, read_file_bytes, run_command, write_file }
 import ./main
 
 const store_files = embed "../fixtures/2027-01/"
@@ -69,5 +69,26 @@ test "an old store remembers its merge, its retraction and its withdrawal" with 
     _ = output_of("withdraw P1")
     expect run_command("lab rerun fast").stderr
       == "fast: 9 of 9 rows removed by withdrawal, the rest as published\n"
+  })
+}
+
+test "an old store's manifest doesn't get this version's commit removed" with scenarios {
+  with_old_store(() => {
+    backup = read_file_bytes("lab/manifest") else panic("the fixture has a manifest")
+    _ = output_of("commit -", "who,trial,rt\nP1,4,999\n")
+    newest = read_file_bytes("lab/manifest") else panic("the fixture has a manifest")
+    write_file("lab/manifest", backup)
+    expect run_command("lab merge").exit_code == 3
+    write_file("lab/manifest", newest)
+    expect output_of("query --where rt=999 --columns who,trial") == "who,trial\nP1,4\n"
+  })
+}
+
+test "an old store's interrupted change needs no repair" with scenarios {
+  with_old_store(() => {
+    write_file("lab/000013.segment", "unfinished")
+    expect_papers_as_published()
+    expect output_of("commit -", "who,trial,rt\nP1,4,999\n")
+      == "commit 11: 0 added, 1 corrected, 0 deleted\n"
   })
 }
