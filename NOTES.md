@@ -32,6 +32,8 @@
 5. The space that a citation is said to hold alone is what giving it up would free.
 6. A command happens completely or not at all, even if the power fails or another runs beside it.
 7. Damaged data is reported, and is never printed as a result.
+8. Putting back an older manifest never destroys a commit that this version reported as done.
+9. Old stores still open, and an interrupted change needs no repair by hand.
 
 ## Other rules that a user would notice
 - A store has one table, and its columns are fixed when it's created. Every cell is text.
@@ -61,10 +63,7 @@
 - A citation made after a withdrawal never had those rows, even if it's of an earlier commit.
 - A citation that fails its checksum blocks merges and withdrawals, until the store is restored or
   the citation is retracted.
-- A manifest that's older than the segments beside it stops every command, and nothing is removed.
-  The exception is one that's behind by a single segment, which looks like an interrupted change, so
-  the next change removes that segment. Restore a backup whole, into an empty folder.
-- A new segment gets the manifest's permissions, so a store that's made private or shared stays so.
+- A new file gets the manifest's permissions, so a store that's made private or shared stays so.
 - Commands wait for each other, except that several can read at once.
 - CSV is printed exactly as stored, with no guard against a spreadsheet's formulas, since the
   checksum covers it.

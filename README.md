@@ -64,6 +64,16 @@ why dropping a newer one can't uncover it. src/retention.stet decides what a mer
 
 Back up the whole folder, and restore it into an empty one.
 
+Before a `commit`, `delete`, `merge` or `withdraw` reports success, it leaves a receipt, an empty file
+such as 000002.segment.done. If a manifest from before that change is put back, every command that
+opens the store exits with 3 and removes nothing. Putting the latest one back restores everything.
+An older manifest can go unnoticed in two cases:
+- It lacks only `cite` and `retract` commands. They're then undone, and the next merge discards what
+  only a lost citation held.
+- It also lacks the newest segment, and that has no receipt, because an earlier version of `extracts`
+  wrote it or its command was interrupted. The next change then removes that segment. Any change by
+  this version on the latest manifest supplies the missing receipt.
+
 With a million rows, a commit of them all takes about a second, and a merge with 20 citations about
 two. Scans stream from the disk. What's printed is held in memory, and so is a commit's input, at
 about 25 times the size of its CSV.

@@ -14,8 +14,8 @@ claim never uses files except [
   io.lock,
   segment.write,
   store.create,
+  store.Store.finish_change,
   store.Store.publish,
-  store.Store.remove_unlisted_files,
 ]
 
 // No command drops a segment until every citation has been rerun from the ones that are left.

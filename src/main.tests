@@ -78,7 +78,7 @@ test "a store is never made over other files" with scenarios {
 test "cleaning up leaves alone any file that isn't the store's" with scenarios {
   with_trials(() => {
     name = each("notes.txt", "000001.segment.bak", "old.segment", "2027.segment", "manifest.bak")
-    path = "lab/{name}"
+    path = "lab/{name}{each("", ".done")}"
     write_file(path, "mine")
     _ = output_of("merge")
     expect read_file(path) == "mine"

@@ -1,5 +1,7 @@
 // A store is a folder with some segments, and a manifest that lists them. A change writes any new
-// segment first, and takes effect at the moment when the manifest is replaced.
+// segment first, and takes effect at the moment when the manifest is replaced. It then leaves a
+// receipt, an empty file that's named after that segment, so that even with an older manifest the
+// segment can't be taken for one that an interrupted change left behind.
 import bytes { Bytes }
 import crc
 import file_trees
@@ -9,6 +11,8 @@ import ./extract { Fingerprint, Tally }
 import ./history { Commit, History, Query }
 import ./schema { Schema }
 import ./segment { Damaged, Segment, manifest_name }
+
+const receipt_suffix = ".done"
 
 pub data Manifest {
   schema: Schema,
@@ -73,10 +77,11 @@ pub fn open_to_read(folder: Path) -> Store {
   open(folder, segment.default_block_size, shared: true)
 }
 
-// Also cleans up after any run that was interrupted.
+// Also finishes off any run that was interrupted, since a second try may report success without
+// publishing anything.
 pub fn open_to_change(folder: Path, block_size: Size = segment.default_block_size) -> Store {
   store = open(folder, block_size, shared: false)
-  store.remove_unlisted_files()
+  store.finish_change()
   store
 }
 
@@ -107,12 +112,21 @@ fn check_files(folder: Path, manifest: Manifest) {
     }
   }
 
-  // An interrupted change can leave the next segment behind, but never one after that.
+  // An interrupted change can leave the next segment behind, but never its receipt or a later one.
   for file_name in io.list_names(folder) {
     if segment.number_of(file_name) is some(number) and number > manifest.next_segment {
       fail Outdated { file_name }
     }
+
+    if receipt_number(file_name) is some(number) and number >= manifest.next_segment {
+      fail Outdated { file_name: file_name.trim_suffix(receipt_suffix) }
+    }
   }
+}
+
+// Returns the number of the receipt's segment, or none if no receipt could have that name.
+fn receipt_number(file_name: Str) -> Size? {
+  segment.number_of(try file_name.strip_suffix(receipt_suffix))
 }
 
 pub fn Store.scan<E>(self, visit: fn(History) fails E) {
@@ -183,7 +197,7 @@ pub fn Store.publish(edit self, take manifest: Manifest) {
 
   save_manifest(@folder, manifest)
   @manifest = manifest
-  @remove_unlisted_files()
+  @finish_change()
 }
 
 // What every change has to leave standing. A citation goes only by being retracted, and what it
@@ -205,17 +219,40 @@ spec fn keeps_promises(was: Manifest, now: Manifest) -> Bool {
     and every participant in was.withdrawn { now.withdrawn.has(participant) }
 }
 
-fn Store.remove_unlisted_files(self) {
+fn Store.finish_change(self) {
   // A run that was killed may have replaced the manifest without syncing. If the power then failed,
-  // the old one would come back, and need its segments.
+  // the old one would come back. It would need its segments, and a newer receipt would lock it out.
   claim before io.remove(_, _) { io.sync returned _ }
+  claim before io.create_new(_, _) { io.sync returned _ }
 
   io.sync(@folder)
+  @remove_unlisted_files()  // This comes first, since they may have filled the disk.
+  @renew_receipt()
+}
+
+fn Store.remove_unlisted_files(self) {
   listed = Set.of(@manifest.segments.map(each => each.file_name()))
   for name in io.list_names(@folder) {
     is_segment = segment.number_of(name) is not none
     if file_trees.is_unfinished(name) or (is_segment and not listed.has(name)) {
       io.remove("{@folder}/{name}")
+    }
+  }
+}
+
+// Only the newest segment needs a receipt. Its number is in the name, and not in the contents, so
+// that a backup that's copied over the folder can't overwrite it.
+fn Store.renew_receipt(self) {
+  newest = @manifest.segments.last() else return
+  receipt = newest.file_name() + receipt_suffix
+  if not io.exists("{@folder}/{receipt}") {
+    _ = io.create_new("{@folder}/{receipt}", replacing: "{@folder}/{manifest_name}")
+    io.sync(@folder)
+  }
+
+  for name in io.list_names(@folder) {
+    if receipt_number(name) is some(number) and number < newest.number {
+      io.remove("{@folder}/{name}", durable: false)
     }
   }
 }

@@ -72,3 +72,11 @@ test "a change keeps the permissions that the store's files were given" {
     expect (name, file_details.metadata("lab/{name}", follow: false)?.mode) == (name, mode)
   }
 }
+
+// Later versions have to know a receipt by this name.
+test "only the newest segment keeps a receipt" {
+  create("lab", Schema.new(["who"], ["rt"]))
+  for rt in [400, 410] { _ = commands.commit("lab", "who,rt\nP1,{rt}\n", 100) }
+  expect io.list_names("lab")
+    == ["000001.segment", "000002.segment", "000002.segment.done", "manifest"]
+}
