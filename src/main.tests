@@ -422,12 +422,46 @@ test "a second withdrawal adds to the count, and a similar id is spared" with sc
     _ = output_of("cite people --columns who")
     expect output_of("withdraw P1")
       == "P1 has withdrawn: 2 rows erased\npeople: 2 rows removed, 4 left\n"
+        + "p1 differs only in case, and still has 1 row\n"
     expect output_of("withdraw P2")
       == "P2 has withdrawn: 1 row erased\npeople: 1 row removed, 3 left\n"
     expect lab("rerun people") == CommandResult {
       stdout: "who\nP3\np1\nP10\n",
       stderr: "people: 3 of 6 rows removed by withdrawal, the rest as published\n",
     }
+  })
+}
+
+test "a withdrawal names an id that differs only in case, and leaves it be" with scenarios {
+  with_trials(() => {
+    _ = output_of("commit -", header + "p2,2,placebo,481,\np2,3,placebo,502,\n")
+    _ = output_of("cite s --columns who,rt")
+    warning = "p2 differs only in case, and still has 2 rows\n"
+    expect output_of("withdraw P2")
+      == "P2 has withdrawn: 1 row erased\ns: 1 row removed, 4 left\n{warning}"
+    expect output_of("withdraw P2") == "P2 has already withdrawn\n{warning}"
+
+    _ = output_of("commit -", header + "p2,4,placebo,490,\n")
+    expect output_of("withdraw p2")
+      == "p2 has withdrawn: 3 rows erased\ns: 2 rows removed, 2 left\n"
+    expect output_of("withdraw P2") == "P2 has already withdrawn\n"
+  })
+}
+
+test "only the case of A to Z makes a lookalike, and its deleted rows count" with scenarios {
+  with_store(() => {
+    many = List.filled_by(1200, trial => "Abé[,{trial},drug,1,\n")
+    single = ["abé[", "ABé[", "aBÉ[", "aBé\{", "aBé[1"].map(who => "{who},1,drug,1,\n")
+    _ = output_of("commit -", header + single.join("") + many.join(""))
+    _ = output_of("commit -", "who,trial,rt\nABé[,1,2\n")
+    _ = output_of("delete -", "who,trial\nabé[,1\n")
+    expect output_of("withdraw 'aBé[' --even-if-absent") == """
+      aBé[ has withdrawn: 0 rows erased
+      ABé[ differs only in case, and still has 1 row
+      Abé[ differs only in case, and still has 1,200 rows
+      abé[ differs only in case, and still has 1 row
+
+      """
   })
 }
 
