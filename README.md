@@ -120,7 +120,7 @@ leaves a citation out.
 ### Only tested
 The file format, CSV, which files and ids are refused, which files are cleaned up, their
 permissions, and that erased values leave the files.
-- Generated studies of up to 18 rows run against a model that copies everything, with blocks as
+- Generated studies of up to 27 rows run against a model that copies everything, with blocks as
   small as one row. One more study fills blocks of the real size, a script checks a million rows
   against awk, and another runs a table of 10,000 fields.
 - Each command that writes is killed, loses power and meets a failing disk at its file operations.

@@ -8,9 +8,12 @@ import ./segment
 type Small = Int where 0 <= it <= 2
 
 // These are in key order, so the model can sort by position. "Pé" has three bytes.
-const ids: [Str] = ["7", "P1", "P2", "P10", "Pé", "A100"]
+const ids: [Str] = ["7", "AB", "Ab", "P1", "P2", "ab", "P10", "Pé", "A100"]
 
-type Person = Int where 0 <= it < 6
+// The only ones that differ just in case.
+const lookalikes: [Str] = ["AB", "Ab", "ab"]
+
+type Person = Int where 0 <= it < 9
 
 // A participant's trials count from here, so that they soon have numbers of two lengths.
 const first_trial = 9
@@ -175,6 +178,12 @@ fn Study.take_step(edit self, step: Step, number: Int) {
 }
 
 fn Study.withdraw(edit self, who: Int) {
+  outcome = if @withdrawn.has(who) {
+    "{ids[who]} has already withdrawn\n"
+  } else {
+    "{ids[who]} has withdrawn: {@stored_rows(who).with_noun("row")} erased\n"
+  }
+
   @withdrawn.add(who)
   for edit earlier in @tables { earlier.retain(row => row.who != who) }
 
@@ -187,9 +196,22 @@ fn Study.withdraw(edit self, who: Int) {
     }
   }
 
-  report = output_of("withdraw {ids[who]} --even-if-absent")
-  expect report.cut('\n').1 == losses
+  var warnings = ""
+  for other, id in ids {
+    rows = @stored_rows(other)
+    if other != who and lookalikes.has(ids[who]) and lookalikes.has(id) and rows > 0 {
+      warnings.add("{id} differs only in case, and still has {rows.with_noun("row")}\n")
+    }
+  }
+
+  expect output_of("withdraw {ids[who]} --even-if-absent") == outcome + losses + warnings
   @check_counts()
+}
+
+// A row is stored for as long as a readable commit or a paper has it.
+fn Study.stored_rows(self, who: Int) -> Int {
+  rows = @tables.flat_map(each => each) + @papers.flat_map(paper => paper.rows)
+  Set.of(rows.filter(row => row.who == who).map(row => row.trial)).size
 }
 
 // Every command that speaks of a citation says how many rows it has lost so far.
@@ -329,20 +351,20 @@ test "a long study agrees with the model" with scenarios {
   steps = List.filled_by(50, _ => {
     scores = List<Small>.filled_by(1 + rng.below(3), _ => rng.below(3))
     pick = if rng.below(2) == 0 {
-      Pick.one(u8(rng.below(18)))
+      Pick.one(u8(rng.below(3 * ids.size)))
     } else {
       Pick.every_third(rng.below(3))
     }
 
     match rng.below(25) {
-      0..=2 => Step.write(rng.below(6), scores)
+      0..=2 => Step.write(rng.below(ids.size), scores)
       3..=4 => Step.write_everyone(scores)
       5..=10 => Step.rescore(pick, rng.below(3))
       11..=12 => Step.delete(pick)
       13..=18 => Step.cite(Filter.all[rng.below(5)], Choice.all[rng.below(4)], rng.below(3))
       19..=21 => Step.merge
       22..=23 => Step.retract(u8(rng.below(8)))
-      else => Step.withdraw(rng.below(6))
+      else => Step.withdraw(rng.below(ids.size))
     }
   })
 
@@ -353,13 +375,13 @@ test "a study that fills blocks of the real size agrees with the model" with sce
   set_time_limit(120s)
   scenarios.run(main.main, autostart: false, () => {
     var study = Study.new()
-    study.write([0, 1, 2, 3, 4, 5], [0, 1, 2], "x".repeat(segment.default_block_size / 12))
+    study.write([0, 1, 2, 3, 4, 5, 6, 7, 8], [0, 1, 2], "x".repeat(segment.default_block_size / 12))
     study.run([
       :cite(:low, :everything, 0),
       :rescore(:every_third(0), 1),
       :cite(:not_low, :scores, 0),
       :delete(:every_third(1)),
-      :withdraw(1),
+      :withdraw(3),
       :merge,
       :retract(0),
     ])
