@@ -34,6 +34,8 @@
 7. Damaged data is reported, and is never printed as a result.
 8. Putting back an older manifest never destroys a commit that this version reported as done.
 9. Old stores still open, and an interrupted change needs no repair by hand.
+10. A withdrawal erases only the exact id given, and names every stored id that differs from it only
+    in the case of A to Z.
 
 ## Other rules that a user would notice
 - A store has one table, and its columns are fixed when it's created. Every cell is text.
@@ -55,7 +57,7 @@
 - A citation's name is one word, and is never used twice.
 - Withdrawing a participant who has no stored rows is refused as a likely typo, unless
   `--even-if-absent` is given, and even then if no new row could have that id. Withdrawing one again
-  succeeds.
+  succeeds, but reads every row to find lookalikes, so it reports a damaged segment.
 - A withdrawal that was interrupted may leave old files, until it or any other change is run again.
 - A withdrawal removes the store's files. It can't reach backups, the lab's CSV files, a mention in
   someone else's row, or blocks that the disk has freed. If a segment has been replaced by a link,

@@ -48,10 +48,16 @@ Each is `extracts STORE COMMAND`. A FILE is CSV with a header, or `-` for standa
 | `space` | Shows the bytes that each citation holds alone, which retracting it would let a merge free. What two share counts for neither. |
 | `retract NAME` | Gives up a citation for good. |
 | `merge` | Discards all history that no citation can see. |
-| `withdraw PARTICIPANT` | Erases their rows at once, from every commit and citation. |
+| `withdraw PARTICIPANT` | Erases their rows at once, from every commit and citation. Ends by naming any id that differs only in case. |
 
 A row has to meet every `--where`. `=` and `!=` compare text. `<`, `<=`, `>` and `>=` compare exact
 numbers, and a cell such as `NA` meets none of them.
+
+Ids are exact, so `withdraw P2` neither erases nor bars `p2`. But every withdrawal, even a repeated one,
+ends with a line such as `p2 differs only in case, and still has 2 rows` for each such id, in key
+order. The count is what withdrawing that id would erase, including deleted rows that are still
+stored. Only the case of A to Z is compared. **Other lookalikes aren't noticed,** such as `P02` for
+`P2`, `É` for `é`, or two encodings of `é`.
 
 The exit code is 1 if a request is refused, 2 for a wrong command line, and 3 if the store is damaged
 or can't be read or written.
@@ -101,7 +107,9 @@ the answers rightly. The comparison that puts two keys in order is proved.
 
 ### Proved, of the commands
 - **A withdrawal** counts, for every citation, just those of its rows that are the participant's,
-  among the histories that it reads. It adds that to the count that the citation keeps.
+  among the histories that it reads. It adds that to the count that the citation keeps. Among them
+  it also finds exactly the other ids that differ only in the case of A to Z, each with its number
+  of rows. Printing those, their order, and that a repeated withdrawal looks too, are only tested.
 - **The wording** of a withdrawal's report has a line with the name and the count for each citation
   that lost rows, and `rerun`'s notice gives the citation's total. That those reach the screen, and
   that `verify`, `compare`, `citations` and `space` give the total too, is only tested.

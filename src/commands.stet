@@ -10,7 +10,7 @@ import ./retention
 import ./schema { Key, Schema }
 import ./space
 import ./store { Manifest, Refused, Store }
-import ./withdrawal
+import ./withdrawal { Lookalikes }
 
 // A command's answer. It's printed after the store is unlocked, so a slow reader holds nobody up.
 pub data Report { output: Text, remark: Text? = none, found_damage: Bool = false }
@@ -241,14 +241,23 @@ pub fn withdraw(folder: Path, participant: Str, even_if_absent: Bool, block_size
   // If an earlier try was interrupted, opening the store removes the files that it left.
   var opened = store.open_to_change(folder, block_size)
   if opened.manifest.withdrawn.has(participant) {
-    return Report { output: "{participant} has already withdrawn\n" }
+    warnings = describe_lookalikes(withdrawal.find_lookalikes(opened, participant))
+    return Report { output: "{participant} has already withdrawn\n{warnings}" }
   }
 
   erased = withdrawal.withdraw(edit opened, participant, even_if_absent)
+  outcome = "{participant} has withdrawn: {describe_rows(erased.rows)} erased\n"
   losses = describe_losses(opened.manifest.citations, erased.removed)
-  Report {
-    output: "{participant} has withdrawn: {describe_rows(erased.rows)} erased\n{losses.join("")}",
+  Report { output: outcome + losses.join("") + describe_lookalikes(erased.lookalikes) }
+}
+
+fn describe_lookalikes(lookalikes: Lookalikes) -> Text {
+  var text = ""
+  for id, rows in lookalikes {
+    text.add("{id} differs only in case, and still has {describe_rows(rows)}\n")
   }
+
+  text
 }
 
 fn describe_losses(citations: [Citation], removed: [Size]) -> List<Text> {

@@ -5,13 +5,35 @@ import ./history { History, Query }
 import ./schema { is_padded }
 import ./store { Refused, Store }
 
+// The number of stored rows of each id that differs from a participant's only in the case of A to
+// Z. The ids are in key order.
+pub type Lookalikes = Map<Text, Int>
+
 // `removed` has the number of rows that each citation lost, in the manifest's order. `scanned` has
 // the histories that were read from the store, before any was erased.
-pub data Erased { rows: Size, removed: List<Size>, scanned: ProofOnly<List<History>> }
+pub data Erased {
+  rows: Size,
+  removed: List<Size>,
+  lookalikes: Lookalikes,
+  scanned: ProofOnly<List<History>>,
+}
 
 // How many rows of the query's result are the participant's.
 spec fn rows_of(participant: Str, query: Query, histories: [History]) -> Int {
   histories.count(history => history.key[0] == participant and history.is_in(query))
+}
+
+// Every lookalike that has rows is there, with as many as withdrawing it would erase, and no other
+// id.
+spec fn are_lookalikes(found: Lookalikes, participant: Str, histories: [History]) -> Bool {
+  every id: Text {
+    rows = histories.count(history => history.key[0] == id)
+    if id != participant and id.equals_no_case_ascii(participant) and rows > 0 {
+      found.get(id) == rows
+    } else {
+      not found.has(id)
+    }
+  }
 }
 
 // Each citation's result with the participant's rows, and without them.
@@ -20,9 +42,11 @@ type Recount {
   whole: List<Tally>,
   rest: List<Tally>,
   rows: Size = 0,
+  lookalikes: Lookalikes = Map(),
   scanned: ProofOnly<List<History>> = proof_only([]),
 }
   claim @rows == @scanned.count(history => history.key[0] == @participant)
+  claim are_lookalikes(@lookalikes, @participant, @scanned)
   claim @rest.size == @whole.size and every at, tally in @whole {
     @rest[at].query == tally.query
       and tally.rows == @scanned.count(history => history.is_in(tally.query))
@@ -34,20 +58,30 @@ fn Recount.add(edit self, history: History) {
   claim @whole.map(tally => tally.query) == (old @whole).map(tally => tally.query)
 
   add_to_each(edit @whole, history)
-  if history.key[0] == @participant { @rows += 1 } else { add_to_each(edit @rest, history) }
+  id = history.key[0]
+  if id == @participant {
+    @rows += 1
+  } else {
+    add_to_each(edit @rest, history)
+    if id.equals_no_case_ascii(@participant) { @lookalikes.get_or_insert(id, 0) += 1 }
+  }
+
   @scanned = proof_only(@scanned + [history])
 }
 
-fn recount(store: Store, participant: Str) -> Recount {
+fn recount(store: Store, participant: Str, queries: [Query]) -> Recount {
   claim if succeeds {
-    result.participant == participant
-      and result.whole.map(tally => tally.query) == store.manifest.cited_queries()
+    result.participant == participant and result.whole.map(tally => tally.query) == queries
   }
 
-  tallies = store.manifest.cited_queries().map(query => Tally.new(store.manifest.schema, query))
+  tallies = queries.map(query => Tally.new(store.manifest.schema, query))
   var counted = Recount { participant, whole: tallies, rest: tallies }
   store.scan(history => counted.add(history))
   counted
+}
+
+pub fn find_lookalikes(store: Store, participant: Str) -> Lookalikes {
+  recount(store, participant, queries: []).lookalikes
 }
 
 pub fn withdraw(edit store: Store, participant: Str, even_if_absent: Bool) -> Erased {
@@ -76,9 +110,13 @@ pub fn withdraw(edit store: Store, participant: Str, even_if_absent: Bool) -> Er
     result.rows == result.scanned.count(each => each.key[0] == participant)
   }
 
+  claim if succeeds {
+    are_lookalikes(result.lookalikes, participant, result.scanned)
+  }
+
   claim if succeeds { store.manifest.withdrawn.has(participant) }
 
-  counted = recount(store, participant)
+  counted = recount(store, participant, store.manifest.cited_queries())
   if counted.rows == 0 { check_absent_id(participant, even_if_absent) }
 
   var planned = store.manifest
@@ -97,7 +135,7 @@ pub fn withdraw(edit store: Store, participant: Str, even_if_absent: Bool) -> Er
 
   planned.withdrawn.add(participant)
   store.rewrite(planned, history => erase(history, participant))
-  Erased { rows: counted.rows, removed, scanned: counted.scanned }
+  Erased { rows: counted.rows, removed, lookalikes: counted.lookalikes, scanned: counted.scanned }
 }
 
 // If a mistyped id succeeded, the lab would believe that the real participant's rows were gone.

@@ -41,7 +41,10 @@ lab merge
 test "$alone" -gt 0
 test "$(segment_bytes)" = $((size_before - alone))
 
+lab withdraw p1234 --even-if-absent > out
+stored=$(sed -n 's/^P1234 differs only in case, and still has //p' out)
 lab withdraw P1234 > out
+grep -qx "P1234 has withdrawn: $stored erased" out
 grep -q "^first: $(fast_rows first.csv | grep -c '^P1234,') rows removed" out
 test "$(cat lab/* | grep -ac 'note 1234-')" = 0
 lab rerun first > out
