@@ -172,6 +172,19 @@ test "one bad line refuses the whole file" with scenarios {
   })
 }
 
+fn header_refusal(line: Int) -> CommandResult {
+  refusal("line {line}: this looks like a repeated header, since its participant is \"who\"")
+}
+
+test "a header in the middle of a file doesn't become a participant" with scenarios {
+  with_store(() => {
+    expect lab("commit -", "{header}P1,1,drug,412,\n{header}P2,1,placebo,480,\n")
+      == header_refusal(3)
+    expect output_of("commit -", "{header}P1,trial,arm,rt,note\nWho,who,who,who,who\n")
+      == "commit 1: 2 added, 0 corrected, 0 deleted\n"
+  })
+}
+
 test "a damaged segment is reported, and nothing is printed" (position: u16) with scenarios {
   with_trials(() => {
     flip_bit("lab/000001.segment", position)
