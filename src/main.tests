@@ -154,7 +154,10 @@ test "any text comes back as it went in" (note: Text) with scenarios {
 test "one bad line refuses the whole file" with scenarios {
   with_trials(() => {
     good = "who,trial,rt\nP1,1,999\n"
-    expect lab("commit -", good + "P1,1,5\n") == refusal("line 3: line 2 has the same key")
+    for command in ["commit -", "delete -"] {
+      expect lab(command, good + "P1,1,5\n") == refusal("line 3: line 2 has the same key")
+    }
+
     expect lab("commit -", good + "P3,1,5\n")
       == refusal("line 3: the row is new, so it needs every column")
     for who in ["", "P2 ", "\u{a0}P2"] {
@@ -182,6 +185,23 @@ test "a header in the middle of a file doesn't become a participant" with scenar
       == header_refusal(3)
     expect output_of("commit -", "{header}P1,trial,arm,rt,note\nWho,who,who,who,who\n")
       == "commit 1: 2 added, 0 corrected, 0 deleted\n"
+  })
+}
+
+// Each file has some of P1's trials, which may be new or stored, and may be in another file too.
+type Trial = Int where 1 <= it <= 4
+type SeveralFiles = List<List<Trial>> where 2 <= it.size <= 4
+
+test "files that are joined are refused at the second header" (files: SeveralFiles) with scenarios {
+  columns = each(header, "note,rt,arm,trial,who\r\n", "who,trial,rt\n")
+  texts = files.map(trials => {
+    columns + trials.map(trial => columns.replace("who", "P1").replace("trial", "{trial}")).join("")
+  })
+
+  with_trials(() => {
+    stored = all_files()
+    expect lab("commit -", texts.join("")) == header_refusal(files[0].size + 2)
+    expect all_files() == stored
   })
 }
 

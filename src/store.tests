@@ -42,8 +42,8 @@ fn spoil(take history: History, field: Int) -> History {
   history
 }
 
-test "a padded id that an old store has can still be corrected, deleted and withdrawn" {
-  id = "\u{feff}P1"
+test "an old store's padded id or header can still be corrected, deleted and withdrawn" {
+  id = each("\u{feff}P1", "who")
   schema = Schema.new(["who"], ["rt"])
   row = History { key: [id], versions: [Version { since: 1, until: none, fields: ["400"] }] }
   create("lab", schema)
@@ -52,6 +52,7 @@ test "a padded id that an old store has can still be corrected, deleted and with
 
   _ = commands.commit("lab", "who,rt\n{id},410\n", 100)
   _ = commands.delete("lab", "who\n{id}\n", 100)
+  expect commands.commit("lab", "who,rt\n{id},410\n", 100) fails Refused { .. }
   expect commands.withdraw("lab", id, false, 100).output == "{id} has withdrawn: 1 row erased\n"
 }
 
