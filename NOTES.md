@@ -53,6 +53,8 @@
 - An option that's given twice counts only the last time, apart from `--where`.
 - One bad line refuses a whole file: a repeated key, a new row that lacks a column, a row of a
   withdrawn participant, or a row to delete that isn't there.
+- A header or a padded id that an old store has as a row can still be corrected, deleted or
+  withdrawn. Once it's deleted, it can't be added again.
 - A file that changes nothing makes no commit. Nor do citing, merging, retracting and withdrawing.
 - A citation's name is one word, and is never used twice.
 - Withdrawing a participant who has no stored rows is refused as a likely typo, unless

@@ -53,6 +53,10 @@ Each is `extracts STORE COMMAND`. A FILE is CSV with a header, or `-` for standa
 A row has to meet every `--where`. `=` and `!=` compare text. `<`, `<=`, `>` and `>=` compare exact
 numbers, and a cell such as `NA` meets none of them.
 
+A commit is refused if a new row's participant is exactly the name of that column, as the second
+header in `cat a.csv b.csv` is. Commit such files one at a time. A header that has another column's
+name in the participant's place isn't noticed.
+
 Ids are exact, so `withdraw P2` neither erases nor bars `p2`. But every withdrawal, even a repeated one,
 ends with a line such as `p2 differs only in case, and still has 2 rows` for each such id, in key
 order. The count is what withdrawing that id would erase, including deleted rows that are still

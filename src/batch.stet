@@ -36,13 +36,26 @@ fn Batch.parse(text: Str, schema: Schema) -> Batch {
   }
 
   rows.sort_with((a, b) => key_precedes(a.key, b.key))
-  for at in 1..rows.size {
-    if rows[at].key == rows[at - 1].key {
-      fail rows[at].refusal("line {rows[at - 1].line} has the same key")
+  Batch { columns, rows }
+}
+
+fn Batch.refuse_repeated_key(self) {
+  for at in 1..@rows.size {
+    if @rows[at].key == @rows[at - 1].key {
+      fail @rows[at].refusal("line {@rows[at - 1].line} has the same key")
     }
   }
+}
 
-  Batch { columns, rows }
+// An old store may have a header as a row already, and that can still be corrected.
+fn Batch.refuse_repeated_header(self, store: Store) {
+  name = store.manifest.schema.key[0]
+  var suspects = Batch { columns: @columns, rows: @rows.filter(row => row.key[0] == name) }
+  suspects.rows.dedup_by(row => row.key)
+  if suspects.current_versions(store).find(none) is some(at) {
+    reason = "this looks like a repeated header, since its participant is \"{name}\""
+    fail suspects.rows[at].refusal(reason)
+  }
 }
 
 fn Batch.current_versions(self, store: Store) -> List<Version?> {
@@ -52,6 +65,9 @@ fn Batch.current_versions(self, store: Store) -> List<Version?> {
 // Adds the rows that are new, and corrects the others. A correction may leave out columns.
 pub fn commit_rows(edit store: Store, text: Str) -> Outcome {
   batch = Batch.parse(text, store.manifest.schema)
+  batch.refuse_repeated_header(store)  // This comes first, since joined files may repeat keys too.
+  batch.refuse_repeated_key()
+
   commit = store.manifest.head + 1
   no_fields = List<Text?>.filled(store.manifest.schema.fields.size, none)
   var written = List<History>(), added = 0
@@ -89,6 +105,7 @@ pub fn commit_rows(edit store: Store, text: Str) -> Outcome {
 // Only the key's columns matter, so a query's output can be passed straight in.
 pub fn delete_rows(edit store: Store, text: Str) -> Outcome {
   batch = Batch.parse(text, store.manifest.schema)
+  batch.refuse_repeated_key()
   if batch.current_versions(store).find(none) is some(at) {
     fail batch.rows[at].refusal("there's no such row")
   }
