@@ -75,6 +75,32 @@ test "a store is never made over other files" with scenarios {
   })
 }
 
+test "an option that's given twice is named, and nothing is made or changed" with scenarios {
+  (command, option) = each(
+    ("new init --key who --key trial --fields rt", "--key"),
+    ("new init --fields arm --key who --fields=rt", "--fields"),
+    ("lab cite s --columns who --columns rt", "--columns"),
+    ("lab query --columns who --columns who", "--columns"),
+    ("lab cite s --at 1 --at 1", "--at"),
+    ("lab query --at=0 --at 1", "--at"),
+  )
+
+  with_trials(() => {
+    stored = all_files()
+    ran = run_command(command)
+    expect (ran.exit_code, ran.stdout) == (2, "")
+    expect ran.stderr.contains("{option} was given twice")
+    expect all_files() == stored
+  })
+}
+
+test "a flag may be given twice, since that drops nothing" with scenarios {
+  with_store(() => {
+    expect output_of("withdraw P1 --even-if-absent --even-if-absent")
+      == "P1 has withdrawn: 0 rows erased\n"
+  })
+}
+
 test "cleaning up leaves alone any file that isn't the store's" with scenarios {
   with_trials(() => {
     name = each("notes.txt", "000001.segment.bak", "old.segment", "2027.segment", "manifest.bak")
