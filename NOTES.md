@@ -50,7 +50,6 @@
   An exponent beyond ±2^56 counts as that limit, which is the one case where numbers aren't exact.
 - A filter's value loses the spaces at its ends, so `note=late ` finds "late" and not "late ". Any
   quotes in it, or an `and`, are part of the value.
-- An option that's given twice counts only the last time, apart from `--where`.
 - One bad line refuses a whole file: a repeated key, a new row that lacks a column, a row of a
   withdrawn participant, or a row to delete that isn't there.
 - A header or a padded id that an old store has as a row can still be corrected, deleted or

@@ -64,7 +64,8 @@ stored. Only the case of A to Z is compared. **Other lookalikes aren't noticed,*
 `P2`, `É` for `é`, or two encodings of `é`.
 
 The exit code is 1 if a request is refused, 2 for a wrong command line, and 3 if the store is damaged
-or can't be read or written.
+or can't be read or written. Giving `--key`, `--fields`, `--columns` or `--at` twice is a wrong
+command line, even with the same value.
 
 ## How it's stored
 A commit writes one sorted segment file, and then replaces the manifest, which has the citations and

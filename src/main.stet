@@ -107,7 +107,7 @@ pub fn main() -> u8 { run_command_line(segment.default_block_size) }
 
 // Tests pass a small `block_size`, so that a few rows fill many blocks.
 pub fn run_command_line(block_size: Size) -> u8 {
-  options = cli.read<Options>("extracts") catch e { return cli.report(e) }
+  options = cli.read<Options>("extracts", reject_repeats: true) catch e { return cli.report(e) }
   report = run(options.store.path(), options.command, block_size) catch failure {
     exit_code = match failure {
       io.Error(_) | Damaged(_) | Mismatch(_) | Outdated(_) => storage_failed
