@@ -674,3 +674,28 @@ test "a retracted name never means anything again" with scenarios {
     expect lab(cite_fast) == refusal(`the name "fast" has been used`)
   })
 }
+
+test "a study goes on after each slip is refused" with scenarios {
+  scenarios.run(main, autostart: false, () => {
+    expect lab("init --key participant --key trial --fields condition,rt_ms").exit_code == 2
+    expect output_of("init --key participant,trial --fields condition,rt_ms")
+      == "created an empty store\n"
+
+    columns = "participant,trial,condition,rt_ms\n"
+    expect lab("commit -", "{columns}P1,1,drug,412\n{columns}P2,1,placebo,480\n") == refusal(
+      `line 3: this looks like a repeated header, since its participant is "participant"`
+    )
+    rows = "P1,1,condition,412\nP2,1,placebo,480\np2,2,placebo,481\np2,3,placebo,502\n"
+    expect output_of("commit -", columns + rows) == "commit 1: 4 added, 0 corrected, 0 deleted\n"
+
+    expect lab("cite s --columns participant --columns rt_ms").exit_code == 2
+    expect output_of("cite s --columns participant,rt_ms")
+      == "s\n  commit: 1\n  columns: participant,rt_ms\n  rows: 4\n"
+        + "  sha256: a672fbc0781748c13ed40939870e4c5eeb68a5a5826b3260cd1518d860c90d65\n"
+
+    warning = "p2 differs only in case, and still has 2 rows\n"
+    expect output_of("withdraw P2")
+      == "P2 has withdrawn: 1 row erased\ns: 1 row removed, 3 left\n{warning}"
+    expect output_of("withdraw P2") == "P2 has already withdrawn\n{warning}"
+  })
+}
