@@ -1,30 +1,12 @@
 # Notes
 
 ## Open questions about the spec
-- **A withdrawal contradicts "exactly its original rows". Which wins?** The withdrawal. The
-  participant's rows are erased from citations too. A citation keeps its published checksum, and is
-  checked from then on against a second one, of the rows that remain.
-- **May a withdrawn participant's id be kept?** It is, so that an old export can't bring their rows
-  back. A citation's filter that names them also stays as it was written.
-- **Is a filter's column "visible" to a citation that doesn't choose it?** Yes, in the rows that the
-  citation returns, since a rerun applies the filter again. So are the key's columns.
-- **Can a citation be given up?** The spec asks what each holds alone, which only matters if it can.
-  So there's `retract`, and the name can never be used again.
-- **May the published checksum outlast a withdrawal?** It does, since the paper prints it. But with
-  the rows that remain, it lets someone confirm a guess at those removed, so a lone reaction time can
-  be recovered. Dropping it would only help where it was never published.
-- **Is `p2` the same participant as `P2`?** No, so withdrawing one neither erases nor bars the other.
-  The same goes for two encodings of `é`. A commit could instead refuse ids that differ only so.
-- **Should a header that's repeated inside a file be refused?** It's taken as a row, so
-  `cat a.csv b.csv` commits a participant named after the column.
-- **Must a store be usable from several machines at once?** It's built for one. On a network drive,
-  its lock may not keep out another machine's commands. A lock on a file would.
-- **May a column be named `change`?** It may, and `compare` then prints two columns of that name,
-  its own first. The alternative is to refuse the name in `init`.
+None.
 
 ## Rules that must always hold
 1. A citation returns exactly its original rows and fields, whatever is corrected, deleted or merged
-   later, and whichever later version of the program reruns it. Only a withdrawal takes rows from it.
+   later, and whichever later version of the program reruns it. Only a withdrawal takes rows from it:
+   that beats the spec's "exactly its original rows".
 2. Dropping a newer version never lets an older one slip into a citation, or into today's data.
 3. A merge leaves today's data as it is, and keeps no old row or field that no citation can see.
 4. Once a withdrawal has succeeded, no file holds that participant's rows, nobody else's are lost,
@@ -55,10 +37,17 @@
 - A header or a padded id that an old store has as a row can still be corrected, deleted or
   withdrawn. Once it's deleted, it can't be added again.
 - A file that changes nothing makes no commit. Nor do citing, merging, retracting and withdrawing.
-- A citation's name is one word, and is never used twice.
+- A citation's name is one word, and is never used twice, even after `retract`.
+- In the rows that it returns, a citation also keeps the key and its filter's columns, whether or not
+  it chose them, since a rerun applies the filter again.
+- A column may be named `change`. `compare` then prints two columns of that name, its own first.
 - Withdrawing a participant who has no stored rows is refused as a likely typo, unless
   `--even-if-absent` is given, and even then if no new row could have that id. Withdrawing one again
   succeeds, but reads every row to find lookalikes, so it reports a damaged segment.
+- A withdrawn participant's id is kept, so that an old export can't bring their rows back. A
+  citation's filter that names them also stays as it was written.
+- After a withdrawal, a citation keeps its published checksum, and is checked against a second one,
+  of the rows that remain.
 - A withdrawal that was interrupted may leave old files, until it or any other change is run again.
 - A withdrawal removes the store's files. It can't reach backups, the lab's CSV files, a mention in
   someone else's row, or blocks that the disk has freed. If a segment has been replaced by a link,
@@ -66,6 +55,7 @@
 - A citation made after a withdrawal never had those rows, even if it's of an earlier commit.
 - A citation that fails its checksum blocks merges and withdrawals, until the store is restored or
   the citation is retracted.
+- `init` refuses any folder that isn't empty with exit 1, even a store whose manifest is outdated.
 - A new file gets the manifest's permissions, so a store that's made private or shared stays so.
 - Commands wait for each other, except that several can read at once.
 - CSV is printed exactly as stored, with no guard against a spreadsheet's formulas, since the

@@ -67,6 +67,13 @@ The exit code is 1 if a request is refused, 2 for a wrong command line, and 3 if
 or can't be read or written. Giving `--key`, `--fields`, `--columns` or `--at` twice is a wrong
 command line, even with the same value.
 
+## Two warnings
+- **A store is for one machine.** On a network drive, its lock may not keep out another machine's
+  commands, and two changes at once can lose data.
+- **A published checksum can confirm a guess at withdrawn rows.** It outlasts a withdrawal, in the
+  paper and in the store. Anyone who has the remaining rows can try values until it matches, and so
+  recover a lone reaction time, say.
+
 ## How it's stored
 A commit writes one sorted segment file, and then replaces the manifest, which has the citations and
 a CRC for each block of each segment. A merge or a withdrawal rewrites all the segments as one, so it
@@ -132,7 +139,8 @@ leaves a citation out.
 
 ### Only tested
 The file format, CSV, which files and ids are refused, which files are cleaned up, their
-permissions, and that erased values leave the files.
+permissions, that erased values leave the files, and that an older manifest or a repeated option is
+refused.
 - Generated studies of up to 27 rows run against a model that copies everything, with blocks as
   small as one row. One more study fills blocks of the real size, a script checks a million rows
   against awk, and another runs a table of 10,000 fields.
