@@ -5,8 +5,8 @@ None.
 
 ## Rules that must always hold
 1. A citation returns exactly its original rows and fields, whatever is corrected, deleted or merged
-   later, and whichever later version of the program reruns it. Only a withdrawal takes rows from it:
-   that beats the spec's "exactly its original rows".
+   later, and whichever later version of the program reruns it. Only a withdrawal takes rows from
+   it: that beats the spec's "exactly its original rows".
 2. Dropping a newer version never lets an older one slip into a citation, or into today's data.
 3. A merge leaves today's data as it is, and keeps no old row or field that no citation can see.
 4. Once a withdrawal has succeeded, no file holds that participant's rows, nobody else's are lost,
@@ -38,8 +38,8 @@ None.
   withdrawn. Once it's deleted, it can't be added again.
 - A file that changes nothing makes no commit. Nor do citing, merging, retracting and withdrawing.
 - A citation's name is one word, and is never used twice, even after `retract`.
-- In the rows that it returns, a citation also keeps the key and its filter's columns, whether or not
-  it chose them, since a rerun applies the filter again.
+- In the rows that it returns, a citation also keeps the key and its filter's columns, whether or
+  not it chose them, since a rerun applies the filter again.
 - A column may be named `change`. `compare` then prints two columns of that name, its own first.
 - Withdrawing a participant who has no stored rows is refused as a likely typo, unless
   `--even-if-absent` is given, and even then if no new row could have that id. Withdrawing one again

@@ -57,9 +57,9 @@ A commit is refused if a new row's participant is exactly the name of that colum
 header in `cat a.csv b.csv` is. Commit such files one at a time. A header that has another column's
 name in the participant's place isn't noticed.
 
-Ids are exact, so `withdraw P2` neither erases nor bars `p2`. But every withdrawal, even a repeated one,
-ends with a line such as `p2 differs only in case, and still has 2 rows` for each such id, in key
-order. The count is what withdrawing that id would erase, including deleted rows that are still
+Ids are exact, so `withdraw P2` neither erases nor bars `p2`. But every withdrawal, even a repeated
+one, ends with a line such as `p2 differs only in case, and still has 2 rows` for each such id, in
+key order. The count is what withdrawing that id would erase, including deleted rows that are still
 stored. Only the case of A to Z is compared. **Other lookalikes aren't noticed,** such as `P02` for
 `P2`, `É` for `é`, or two encodings of `é`.
 
@@ -82,15 +82,15 @@ why dropping a newer one can't uncover it. src/retention.stet decides what a mer
 
 Back up the whole folder, and restore it into an empty one.
 
-Before a `commit`, `delete`, `merge` or `withdraw` reports success, it leaves a receipt, an empty file
-such as 000002.segment.done. If a manifest from before that change is put back, every command that
-opens the store exits with 3 and removes nothing. Putting the latest one back restores everything.
-An older manifest can go unnoticed in two cases:
+Before a `commit`, `delete`, `merge` or `withdraw` reports success, it leaves a receipt, an empty
+file such as 000002.segment.done. If a manifest from before that change is put back, every command
+that opens the store exits with 3 and removes nothing. Putting the latest one back restores
+everything. An older manifest can go unnoticed in two cases:
 - It lacks only `cite` and `retract` commands. They're then undone, and the next merge discards what
   only a lost citation held.
-- It also lacks the newest segment, and that has no receipt, because an earlier version of `extracts`
-  wrote it or its command was interrupted. The next change then removes that segment. Any change by
-  this version on the latest manifest supplies the missing receipt.
+- It lacks just one segment, the newest, and that has no receipt, because an earlier version of
+  `extracts` wrote it or its command was interrupted. The next change then removes that segment. Any
+  change by this version on the latest manifest supplies the missing receipt.
 
 With a million rows, a commit of them all takes about a second, and a merge with 20 citations about
 two. Scans stream from the disk. What's printed is held in memory, and so is a commit's input, at
