@@ -15,12 +15,26 @@ None.
 6. A command happens completely or not at all, even if the power fails or another runs beside it.
 7. Damaged data is reported, and is never printed as a result.
 8. Putting back an older manifest never destroys a commit that this version reported as done.
-9. Old stores still open, and an interrupted change needs no repair by hand.
+9. Old stores still open and take every command, and an interrupted change needs no repair by hand.
 10. A withdrawal erases only the exact id given, and names every stored id that differs from it only
     in the case of A to Z.
+11. No change of columns, before or after a merge, alters a byte that a citation returns, or any
+    answer at an earlier commit that's still readable.
+12. A dropped column's cells never come back into today's data, under any name. After a merge, no
+    file holds one that no citation can see.
 
 ## Other rules that a user would notice
-- A store has one table, and its columns are fixed when it's created. Every cell is text.
+- A store has one table, and the key's columns can be renamed but never added to or dropped. Every
+  cell is text.
+- `add-column`, `rename-column` and `drop-column` take a name exactly as given, so a new one with a
+  space at either end is refused. Renaming a column to its own name is refused too.
+- A row that's deleted and added again is new, so it gets the default of a column that it leaves
+  out. An empty cell in a file is empty, and doesn't stand for the default.
+- Until the next merge, a dropped column can still be queried and cited at a commit that had it.
+- If the participant's column is renamed to somebody's id, their new rows are refused as a repeated
+  header, until it's renamed again.
+- `compare` calls the whole key by its names at the citation's commit. If several of a filter's
+  columns have been dropped, it names the first.
 - A key can't be corrected. To move a row to another participant, delete it and add it again. The
   old one still belongs to the first participant, in any citation that has it.
 - Keys are compared exactly, so `p1` isn't `P1`. A key's cell can't be empty, or have a space at
@@ -32,14 +46,14 @@ None.
   An exponent beyond ±2^56 counts as that limit, which is the one case where numbers aren't exact.
 - A filter's value loses the spaces at its ends, so `note=late ` finds "late" and not "late ". Any
   quotes in it, or an `and`, are part of the value.
-- One bad line refuses a whole file: a repeated key, a new row that lacks a column, a row of a
-  withdrawn participant, or a row to delete that isn't there.
+- One bad line refuses a whole file: a repeated key, a new row that lacks a column with no default,
+  a row of a withdrawn participant, or a row to delete that isn't there.
 - A header or a padded id that an old store has as a row can still be corrected, deleted or
   withdrawn. Once it's deleted, it can't be added again.
 - A file that changes nothing makes no commit. Nor do citing, merging, retracting and withdrawing.
 - A citation's name is one word, and is never used twice, even after `retract`.
 - In the rows that it returns, a citation also keeps the key and its filter's columns, whether or
-  not it chose them, since a rerun applies the filter again.
+  not it chose them, and even once they're dropped, since a rerun applies the filter again.
 - A column may be named `change`. `compare` then prints two columns of that name, its own first.
 - Withdrawing a participant who has no stored rows is refused as a likely typo, unless
   `--even-if-absent` is given, and even then if no new row could have that id. Withdrawing one again
