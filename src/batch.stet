@@ -115,22 +115,5 @@ pub fn delete_rows(edit store: Store, text: Str) -> Outcome {
 }
 
 fn append(edit store: Store, written: [History]) -> Commit? {
-  if written.is_empty() { return none }
-
-  var manifest = store.manifest
-  manifest.head += 1
-  added = segment.write(
-    store.folder,
-    manifest.next_segment,
-    manifest.head,
-    store.block_size,
-    add => {
-      for history in written { add(history) }
-    },
-  )
-
-  manifest.segments.push(added)
-  manifest.next_segment += 1
-  store.publish(manifest)
-  store.manifest.head
+  if written.is_empty() { none } else { store.commit(written) }
 }

@@ -146,6 +146,20 @@ fn fingerprints_in(folder: Path, manifest: Manifest, queries: [Query]) -> List<F
   tallies.map(tally => tally.fingerprint())
 }
 
+// Makes the next commit, and returns its number. The histories have to be in key order.
+pub fn Store.commit(edit self, written: [History]) -> Commit {
+  var manifest = @manifest
+  manifest.head += 1
+  added = segment.write(@folder, manifest.next_segment, manifest.head, @block_size, add => {
+    for history in written { add(history) }
+  })
+
+  manifest.segments.push(added)
+  manifest.next_segment += 1
+  @publish(manifest)
+  @manifest.head
+}
+
 // Replaces all the segments with one, which has what `keep` leaves of each history. `planned` is
 // the manifest to go with it.
 pub fn Store.rewrite(edit self, take planned: Manifest, keep: fn(History) -> History) {
