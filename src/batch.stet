@@ -15,12 +15,13 @@ pub data Outcome { commit: Commit?, added: Size, corrected: Size, deleted: Size 
 
 fn Row.refusal(self, reason: Str) -> Refused { Refused { reason: "line {@line}: {reason}" } }
 
-fn Batch.parse(text: Str, schema: Schema) -> Batch {
+fn Batch.parse(text: Str, schema: Schema, head: Commit) -> Batch {
   var reader = csv.named_reader(text, ',')
-  columns = schema.columns_named(reader.names)
+  columns = schema.columns_named(reader.names, head)
   key_positions = schema.key_columns().map(column => {
+    name = schema.name_of(column, head)
     columns.find(column)
-      else fail Refused { reason: "the header lacks the key's column \"{schema.name_of(column)}\"" }
+      else fail Refused { reason: "the header lacks the key's column \"{name}\"" }
   })
 
   var rows = List<Row>()
@@ -49,7 +50,7 @@ fn Batch.refuse_repeated_key(self) {
 
 // An old store may have a header as a row already, and that can still be corrected.
 fn Batch.refuse_repeated_header(self, store: Store) {
-  name = store.manifest.schema.key[0]
+  name = store.manifest.schema.name_of(:key(0), store.manifest.head)
   var suspects = Batch { columns: @columns, rows: @rows.filter(row => row.key[0] == name) }
   suspects.rows.dedup_by(row => row.key)
   if suspects.current_versions(store).find(none) is some(at) {
@@ -64,7 +65,7 @@ fn Batch.current_versions(self, store: Store) -> List<Version?> {
 
 // Adds the rows that are new, and corrects the others. A correction may leave out columns.
 pub fn commit_rows(edit store: Store, text: Str) -> Outcome {
-  batch = Batch.parse(text, store.manifest.schema)
+  batch = Batch.parse(text, store.manifest.schema, store.manifest.head)
   batch.refuse_repeated_header(store)  // This comes first, since joined files may repeat keys too.
   batch.refuse_repeated_key()
 
@@ -104,7 +105,7 @@ pub fn commit_rows(edit store: Store, text: Str) -> Outcome {
 
 // Only the key's columns matter, so a query's output can be passed straight in.
 pub fn delete_rows(edit store: Store, text: Str) -> Outcome {
-  batch = Batch.parse(text, store.manifest.schema)
+  batch = Batch.parse(text, store.manifest.schema, store.manifest.head)
   batch.refuse_repeated_key()
   if batch.current_versions(store).find(none) is some(at) {
     fail batch.rows[at].refusal("there's no such row")

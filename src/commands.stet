@@ -7,7 +7,7 @@ import ./extract { Fingerprint, Tally }
 import ./filter { Condition }
 import ./history { Commit, Query }
 import ./retention
-import ./schema { Key, Schema }
+import ./schema { Alteration, Key, Schema }
 import ./space
 import ./store { Manifest, Refused, Store }
 import ./withdrawal { Lookalikes }
@@ -30,12 +30,13 @@ fn Selection.resolve(self, manifest: Manifest) -> Query {
 
   schema = manifest.schema
   columns = if @columns is some(names) {
-    schema.columns_named(split_names(names))
+    schema.columns_named(split_names(names), commit)
   } else {
     schema.columns()
   }
 
-  Query { conditions: @conditions.map(text => Condition.parse(text, schema)), columns, commit }
+  conditions = @conditions.map(text => Condition.parse(text, schema, commit))
+  Query { conditions, columns, commit }
 }
 
 pub fn init(folder: Path, key: Str, fields: Str) -> Report {
@@ -49,9 +50,10 @@ fn split_names(names: Str) -> List<Text> { names.split(',').map(name => Text(nam
 pub fn status(folder: Path) -> Report {
   opened = store.open_to_read(folder)
   manifest = opened.manifest
+  schema = manifest.schema
   lines = [
-    "key: {manifest.schema.key.join(",")}",
-    "fields: {manifest.schema.fields.join(",")}",
+    "key: {schema.names_of(schema.key_columns(), manifest.head).join(",")}",
+    "fields: {schema.names_of(schema.field_columns(), manifest.head).join(",")}",
     "latest commit: {manifest.head}",
     "earliest readable commit: {manifest.horizon}",
     "citations: {manifest.citations.size}",
@@ -80,6 +82,16 @@ fn describe_commit(outcome: Outcome) -> Report {
   number = outcome.commit else return Report { output: "nothing to change\n" }
   counts = "{outcome.added} added, {outcome.corrected} corrected, {outcome.deleted} deleted"
   Report { output: "commit {number}: {counts}\n" }
+}
+
+pub fn alter(folder: Path, alteration: Alteration) -> Report {
+  var opened = store.open_to_change(folder)
+  number = opened.commit([], alteration)
+  outcome = match alteration {
+    :rename(from, to) => "renamed the column {from} to {to}"
+  }
+
+  Report { output: "commit {number}: {outcome}\n" }
 }
 
 pub fn query(folder: Path, selection: Selection) -> Report {
@@ -121,9 +133,13 @@ pub fn citations(folder: Path) -> Report {
 }
 
 fn describe_citation(cited: Citation, schema: Schema) -> Text {
-  var text = "{cited.name}\n  commit: {cited.query.commit}\n"
-  for condition in cited.query.conditions { text.add("  where: {condition.describe(schema)}\n") }
-  text.add("  columns: {cited.query.columns.map(column => schema.name_of(column)).join(",")}\n")
+  commit = cited.query.commit
+  var text = "{cited.name}\n  commit: {commit}\n"
+  for condition in cited.query.conditions {
+    text.add("  where: {condition.describe(schema, commit)}\n")
+  }
+
+  text.add("  columns: {schema.names_of(cited.query.columns, commit).join(",")}\n")
   text.add("  rows: {cited.published.rows}\n  sha256: {cited.published.sha256}\n")
   if cited.removed_rows() > 0 {
     text.add("  rows removed by withdrawal: {cited.removed_rows()}\n")

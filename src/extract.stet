@@ -39,8 +39,9 @@ pub fn Tally.fingerprint(self) -> Fingerprint {
   Fingerprint { rows: @rows, sha256: codec.hex(@hash.digest()) }
 }
 
+// The columns are called what they were at the query's own commit.
 pub fn header_line(schema: Schema, query: Query) -> Text {
-  line_of(query.columns.map(column => schema.name_of(column)))
+  line_of(schema.names_of(query.columns, query.commit))
 }
 
 pub fn row_line(cells: [Str?]) -> Text { line_of(cell_texts(cells)) }

@@ -1,5 +1,6 @@
 // The conditions that choose an extract's rows, such as `rt_ms < 500`.
 import decimal { Unbounded }
+import ./history { Commit }
 import ./schema { Column, Schema, operator_characters }
 
 pub table Operator | symbol: Str {
@@ -24,7 +25,7 @@ pub FilterError is Shown {
   }
 }
 
-pub fn Condition.parse(text: Str, schema: Schema) -> Condition {
+pub fn Condition.parse(text: Str, schema: Schema, commit: Commit) -> Condition {
   start = text.find_in(operator_characters) else fail FilterError.malformed(text)
   end = text.skip(start, operator_characters)
   operator = Operator.all.first_where(each => each.symbol == text[start..end])
@@ -35,12 +36,12 @@ pub fn Condition.parse(text: Str, schema: Schema) -> Condition {
     fail FilterError.not_a_number(text)
   }
 
-  Condition { column: schema.column_named(text[..start].trim()), operator, value }
+  Condition { column: schema.column_named(text[..start].trim(), commit), operator, value }
 }
 
 // Spaces set the value apart, since it may begin with one of an operator's characters.
-pub fn Condition.describe(self, schema: Schema) -> Text {
-  "{schema.name_of(@column)} {@operator.symbol} {@value}"
+pub fn Condition.describe(self, schema: Schema, commit: Commit) -> Text {
+  "{schema.name_of(@column, commit)} {@operator.symbol} {@value}"
 }
 
 // `=` and `!=` compare text. The others compare exact numbers, and accept no other cell. Saved

@@ -2,9 +2,11 @@ import ./schema { ColumnError }
 
 type Shift = Int where 0 <= it <= 3
 
-fn trials() -> Schema { Schema { key: ["who"], fields: ["rt"] } }
+fn trials() -> Schema { Schema.new(["who"], ["rt"]) }
 
-fn accepts(condition: Str, cell: Str) -> Bool { Condition.parse(condition, trials()).accepts(cell) }
+fn accepts(condition: Str, cell: Str) -> Bool {
+  Condition.parse(condition, trials(), 0).accepts(cell)
+}
 
 test "whole numbers compare as integers do" (cell: i8, limit: i8) {
   expect accepts("rt<{limit}", "{cell}") == (cell < limit)

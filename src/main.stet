@@ -31,6 +31,7 @@ type Command =
   | init(Columns)  // create a store in an empty folder
   | commit(file: cli.FileOrDash)  // add or correct the rows in a CSV file
   | delete(file: cli.FileOrDash)  // delete the rows whose keys are in a CSV file
+  | rename_column(old: Text, new: Text)  // give a column another name, from now on
   | query(QueryOptions)  // print some rows as CSV
   | cite(name: Text, QueryOptions)  // record a query, so that its result never changes
   | citations  // list what was recorded of each citation
@@ -84,6 +85,7 @@ fn run(folder: Path, command: Command, block_size: Size) -> Report {
     :init(columns) => commands.init(folder, columns.key, columns.fields)
     :commit(file) => commands.commit(folder, read_csv(file), block_size)
     :delete(file) => commands.delete(folder, read_csv(file), block_size)
+    :rename_column(from, to) => commands.alter(folder, :rename(from, to))
     :query(options) => commands.query(folder, options.selection())
     :cite(name, options) => commands.cite(folder, name, options.selection())
     :citations => commands.citations(folder)

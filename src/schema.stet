@@ -1,5 +1,7 @@
-// The table's columns, and the keys that identify its rows.
+// The table's columns at each commit, and the keys that identify its rows.
+import bytes { Bytes }
 import unicode
+import ./history { Commit }
 
 // The first cell of a key is the participant, so a row can't move from one to another.
 pub type Key = List<Text> where it.size > 0
@@ -13,12 +15,39 @@ pub fn is_padded(participant: Str) -> Bool {
 
 expect not is_padded(each("P1", "Pé", "P 1", "علی\u{200c}رضا"))
 
-// Where a row keeps a column: in its key, which never changes, or in each of its versions.
+// Where a row keeps a column: in its key, which never changes, or in each of its versions. This
+// identifies the column, whatever it's called.
 pub type Column = key(Size) | field(Size)
 
-pub data Schema { key: Key, fields: List<Text> }
+// What a column was called at first, and since, with the oldest renaming first.
+pub data Name { first: Text, renamings: List<Renaming> = [] }
+pub data Renaming { since: Commit, name: Text }
 
-pub type ColumnError = invalid_name(Text) | repeated(Text) | unknown(Text)
+pub fn Name.at(self, commit: Commit) -> Str {
+  if @renamings.last_where(each => each.since <= commit) is some(last) { last.name } else { @first }
+}
+
+pub type KeyNames = List<Name> where it.size > 0
+
+pub data Field { name: Name }
+
+pub data Schema { key: KeyNames, fields: List<Field> }
+
+pub Schema is Bytes {
+  version = 2
+
+  fn upgrade(take old: SchemaV1) -> Schema { Schema.of_names(old.key, old.fields) }
+}
+
+// What was saved when the columns couldn't change.
+data SchemaV1 { key: Key, fields: List<Text> }
+
+pub SchemaV1 is Bytes
+
+// A change of columns, as the user asks for it.
+pub type Alteration = rename(from: Text, to: Text)
+
+pub type ColumnError = invalid_name(Text) | repeated(Text) | unknown(Text) | taken(Text)
 
 pub ColumnError is Shown {
   fn text(self) -> Text {
@@ -27,6 +56,7 @@ pub ColumnError is Shown {
         "\"{name}\" can't name a column: it's empty, has a space at one end, or has one of ,=!<>"
       :repeated(name) => "the column \"{name}\" is named twice"
       :unknown(name) => "there's no column \"{name}\""
+      :taken(name) => "there's already a column \"{name}\""
     }
   }
 }
@@ -34,21 +64,28 @@ pub ColumnError is Shown {
 // A name can't have these, since filters use them.
 pub const operator_characters = ascii_set("=!<>")
 
-pub fn Schema.new(key: Key, fields: [Text]) -> Schema {
-  schema = Schema { key, fields }
-  names = schema.names()
-  for name in names {
-    has_punctuation = name.has(',') or name.find_in(operator_characters) is not none
-    if name.is_empty() or name != name.trim() or has_punctuation {
-      fail ColumnError.invalid_name(name)
-    }
+fn check_spelling(name: Str) {
+  has_punctuation = name.has(',') or name.find_in(operator_characters) is not none
+  if name.is_empty() or name != name.trim() or has_punctuation {
+    fail ColumnError.invalid_name(name)
   }
+}
 
-  _ = schema.columns_named(names)
+pub fn Schema.new(key: Key, fields: [Text]) -> Schema {
+  names = key + fields
+  for name in names { check_spelling(name) }
+
+  schema = Schema.of_names(key, fields)
+  _ = schema.columns_named(names, 0)
   schema
 }
 
-pub fn Schema.names(self) -> List<Text> { @key + @fields }
+fn Schema.of_names(key: Key, fields: [Text]) -> Schema {
+  Schema {
+    key: key.map(first => Name { first }),
+    fields: fields.map(first => Field { name: Name { first } }),
+  }
+}
 
 pub fn Schema.has(self, column: Column) -> Bool {
   match column {
@@ -57,36 +94,68 @@ pub fn Schema.has(self, column: Column) -> Bool {
   }
 }
 
-pub fn Schema.name_of(self, column: Column) -> Text {
+pub fn Schema.name_of(self, column: Column, commit: Commit) -> Str {
   match column {
-    :key(at) => @key[at]
-    :field(at) => @fields[at]
+    :key(at) => @key[at].at(commit)
+    :field(at) => @fields[at].name.at(commit)
   }
+}
+
+pub fn Schema.names_of(self, columns: [Column], commit: Commit) -> List<Text> {
+  columns.map(column => Text(@name_of(column, commit)))
 }
 
 pub fn Schema.key_columns(self) -> List<Column> { List.filled_by(@key.size, at => Column.key(at)) }
 
-pub fn Schema.columns(self) -> List<Column> {
-  @key_columns() + List.filled_by(@fields.size, at => Column.field(at))
+pub fn Schema.field_columns(self) -> List<Column> {
+  List.filled_by(@fields.size, at => Column.field(at))
 }
 
-pub fn Schema.column_named(self, name: Str) -> Column {
-  claim succeeds == (@key.any(each => each == name) or @fields.any(each => each == name))
-  claim if succeeds { @has(result) and @name_of(result) == name }
+pub fn Schema.columns(self) -> List<Column> { @key_columns() + @field_columns() }
 
-  if @key.find_where(each => each == name) is some(at) { return :key(at) }
-  :field(@fields.find_where(each => each == name) else fail ColumnError.unknown(name))
+fn Schema.find(self, name: Str, commit: Commit) -> Column? {
+  if @key.find_where(each => each.at(commit) == name) is some(at) { return :key(at) }
+  :field(try @fields.find_where(each => each.name.at(commit) == name))
 }
 
-pub fn Schema.columns_named(self, names: [Text]) -> List<Column> {
+pub fn Schema.column_named(self, name: Str, commit: Commit) -> Column {
+  claim succeeds
+    == (@key.any(each => each.at(commit) == name)
+      or @fields.any(each => each.name.at(commit) == name))
+  claim if succeeds { @has(result) and @name_of(result, commit) == name }
+
+  @find(name, commit) else fail ColumnError.unknown(name)
+}
+
+pub fn Schema.columns_named(self, names: [Text], commit: Commit) -> List<Column> {
   var columns = List<Column>()
   for name in names {
-    column = @column_named(name)
+    column = @column_named(name, commit)
     if columns.has(column) { fail ColumnError.repeated(name) }
     columns.push(column)
   }
 
   columns
+}
+
+// Changes the columns as of `commit`, which has to be later than any that changed them before.
+pub fn Schema.alter(edit self, alteration: Alteration, commit: Commit) {
+  match alteration {
+    :rename(from, to) => {
+      column = @column_named(from, commit)
+      @check_new_name(to, commit)
+      renaming = Renaming { since: commit, name: to }
+      match column {
+        :key(at) => @key[at].renamings.push(renaming)
+        :field(at) => @fields[at].name.renamings.push(renaming)
+      }
+    }
+  }
+}
+
+fn Schema.check_new_name(self, name: Str, commit: Commit) {
+  check_spelling(name)
+  if @find(name, commit) is not none { fail ColumnError.taken(name) }
 }
 
 // Shorter cells come first, which puts trial 2 before trial 10. Files and checksums depend on this
@@ -120,9 +189,9 @@ test "of two different keys, exactly one comes first" (a: (Text, Text), b: (Text
 
 test "columns are found by name" {
   schema = Schema.new(["who", "trial"], ["rt"])
-  expect schema.columns_named(["rt", "trial"]) == [:field(0), :key(1)]
-  expect schema.columns_named(["age"]) fails ColumnError.unknown("age")
-  expect schema.columns().map(column => schema.name_of(column)) == schema.names()
+  expect schema.columns_named(["rt", "trial"], 0) == [:field(0), :key(1)]
+  expect schema.columns_named(["age"], 0) fails ColumnError.unknown("age")
+  expect schema.columns().map(column => schema.name_of(column, 0)) == ["who", "trial", "rt"]
 }
 
 test "a name that a filter couldn't spell is refused" {

@@ -9,7 +9,7 @@ import io
 import ./citation { Citation }
 import ./extract { Fingerprint, Tally }
 import ./history { Commit, History, Query }
-import ./schema { Schema }
+import ./schema { Alteration, Schema }
 import ./segment { Damaged, Segment, manifest_name }
 
 const receipt_suffix = ".done"
@@ -146,10 +146,13 @@ fn fingerprints_in(folder: Path, manifest: Manifest, queries: [Query]) -> List<F
   tallies.map(tally => tally.fingerprint())
 }
 
-// Makes the next commit, and returns its number. The histories have to be in key order.
-pub fn Store.commit(edit self, written: [History]) -> Commit {
+// Makes the next commit, and returns its number. The histories have to be in key order. A commit
+// that only alters the columns has an empty segment, so that it leaves a receipt like any other.
+pub fn Store.commit(edit self, written: [History], alteration: Alteration? = none) -> Commit {
   var manifest = @manifest
   manifest.head += 1
+  if alteration is some(wanted) { manifest.schema.alter(wanted, manifest.head) }
+
   added = segment.write(@folder, manifest.next_segment, manifest.head, @block_size, add => {
     for history in written { add(history) }
   })

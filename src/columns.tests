@@ -1,0 +1,125 @@
+// Adds, renames and drops columns, by running the real main on a simulated machine.
+import server/scenarios { CommandResult, run_command }
+import ./main
+
+const header = "who,trial,rt,note\n"
+const first_rows = "P1,1,400,calm\nP1,2,650,sneezed\nP2,1,480,late\n"
+
+fn lab(arguments: Str, input: Str = "") -> CommandResult {
+  run_command("lab {arguments}", input: input)
+}
+
+// Runs a command that has to succeed.
+fn output_of(arguments: Str, input: Str = "") -> Text {
+  ran = lab(arguments, input)
+  expect ran is CommandResult { exit_code: 0, .. }
+  ran.stdout
+}
+
+fn with_store(scene: fn()) {
+  scenarios.run(main.main, autostart: false, () => {
+    _ = output_of("init --key who,trial --fields rt,note")
+    scene()
+  })
+}
+
+// The same, after commit 1 has added the first rows.
+fn with_trials(scene: fn()) {
+  with_store(() => {
+    _ = output_of("commit -", header + first_rows)
+    scene()
+  })
+}
+
+fn all_files() -> Map<Text, List<u8>> { scenarios.main_host().edit_disk(disk => disk.files) }
+
+fn expect_refusal(arguments: Str, message: Str, input: Str = "") {
+  stored = all_files()
+  expect lab(arguments, input) == CommandResult { exit_code: 1, stderr: "extracts: {message}\n" }
+  expect all_files() == stored
+}
+
+test "a renamed column keeps its place and its cells" with scenarios {
+  with_trials(() => {
+    expect output_of("rename-column rt latency") == "commit 2: renamed the column rt to latency\n"
+    expect output_of("rename-column who id") == "commit 3: renamed the column who to id\n"
+    expect output_of("query") == "id,trial,latency,note\n" + first_rows
+    expect output_of("query --where 'latency>450' --columns id") == "id\nP1\nP2\n"
+    expect output_of("status")
+      .starts_with("key: id,trial\nfields: latency,note\nlatest commit: 3\n")
+  })
+}
+
+test "a query or a citation goes by the names of its own commit" with scenarios {
+  with_trials(() => {
+    record = output_of("cite early --where 'rt<450'")
+    for names in ["rt spare", "note rt", "spare note"] { _ = output_of("rename-column {names}") }
+    expect output_of("query --where rt=calm") == "who,trial,note,rt\nP1,1,400,calm\n"
+    expect output_of("query --at 1") == header + first_rows
+    expect output_of("query --at 2 --where spare=400 --columns note") == "note\ncalm\n"
+    expect_refusal(
+      "query --at 1 {each("--columns spare", "--where spare=1")}",
+      `there's no column "spare"`,
+    )
+
+    late_record = output_of("cite tardy --where 'rt<450' --at 1")
+    expect late_record == record.replace("early", "tardy")
+    _ = output_of("merge")
+    expect output_of("citations") == "{record}\n{late_record}"
+    expect output_of("rerun early") == header + "P1,1,400,calm\n"
+  })
+}
+
+test "commit, delete and the check for a repeated header go by today's names" with scenarios {
+  with_trials(() => {
+    _ = output_of("rename-column who id")
+    expect_refusal(each("commit -", "delete -"), `there's no column "who"`, "who,trial\nP1,1\n")
+    expect_refusal("delete -", `the header lacks the key's column "id"`, "trial\n1\n")
+    expect_refusal(
+      "commit -",
+      `line 2: this looks like a repeated header, since its participant is "id"`,
+      "id,trial,rt,note\nid,trial,rt,note\n",
+    )
+
+    _ = output_of("commit -", "id,trial,rt,note\nwho,1,300,\n")
+    _ = output_of("delete -", "id,trial\nP1,1\nP1,2\n")
+    expect output_of("query --columns id") == "id\nP2\nwho\n"
+  })
+}
+
+test "a comparison follows a column through its renamings" with scenarios {
+  with_trials(() => {
+    _ = output_of("cite fast --where 'rt<500' --columns rt")
+    for names in ["rt latency", "note rt", "who id"] { _ = output_of("rename-column {names}") }
+    _ = output_of("commit -", "id,trial,latency\nP2,1,481\n")
+    expect lab("compare fast") == CommandResult {
+      stdout: "change,who,trial,rt\nwas,P2,1,480\nnow,P2,1,481\n",
+      stderr: "fast: 2 rows, exactly as published\n"
+        + "From commit 1 to 5: 1 unchanged, 1 corrected, 0 added, 0 excluded, 0 deleted\n",
+    }
+  })
+}
+
+test "a new name has to be free, and one that init would take" with scenarios {
+  command = "rename-column rt"
+  with_trials(() => {
+    for name in ["who", "rt", "note"] {
+      expect_refusal("{command} {name}", "there's already a column \"{name}\"")
+    }
+
+    for name in ["", " a", "a ", "a,b", "a=b", "a!", "<a", "a>"] {
+      expect_refusal(
+        "{command} '{name}'",
+        "\"{name}\" can't name a column: it's empty, has a space at one end, or has one of ,=!<>",
+      )
+    }
+  })
+}
+
+test "a column that today's table lacks can't be changed" with scenarios {
+  with_trials(() => {
+    _ = output_of("rename-column rt latency")
+    name = each("rt", "age")
+    expect_refusal("rename-column {name} other", "there's no column \"{name}\"")
+  })
+}
