@@ -70,7 +70,9 @@ pub fn commit_rows(edit store: Store, text: Str) -> Outcome {
   batch.refuse_repeated_key()
 
   commit = store.manifest.head + 1
-  no_fields = List<Text?>.filled(store.manifest.schema.fields.size, none)
+  schema = store.manifest.schema
+  field_columns = schema.field_columns(store.manifest.head)
+  defaults = schema.fields.map(field => field.default)
   var written = List<History>(), added = 0
   for at, current in batch.current_versions(store) {
     row = batch.rows[at]
@@ -83,13 +85,22 @@ pub fn commit_rows(edit store: Store, text: Str) -> Outcome {
       fail row.refusal("the participant's id has an invisible character at one end")
     }
 
-    var fields = if current is some(version) { version.fields } else { no_fields }
+    var fields = if current is some(version) {
+      fields_of(version, row.key, field_columns)
+    } else {
+      defaults
+    }
+
+    var is_changed = current is none
     for position, column in batch.columns {
-      if column is :field(field) { fields[field] = row.cells[position] }
+      field = column.field_position() else continue
+      if fields[field] == row.cells[position] { continue }
+      fields[field] = row.cells[position]
+      is_changed = true
     }
 
     if fields.has(none) { fail row.refusal("the row is new, so it needs every column") }
-    if current is some(version) and version.fields == fields { continue }
+    if not is_changed { continue }
     if current is none { added += 1 }
     version = Version { since: commit, until: none, fields }
     written.push(History { key: row.key, versions: [version] })
@@ -101,6 +112,11 @@ pub fn commit_rows(edit store: Store, text: Str) -> Outcome {
     corrected: written.size - added,
     deleted: 0,
   }
+}
+
+// Also fills in the fields that have been added since the version was written.
+fn fields_of(version: Version, key: Key, field_columns: [Column]) -> List<Text?> {
+  field_columns.map(column => version.cell(key, column).map(cell => Text(cell)))
 }
 
 // Only the key's columns matter, so a query's output can be passed straight in.

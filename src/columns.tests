@@ -1,4 +1,6 @@
 // Adds, renames and drops columns, by running the real main on a simulated machine.
+import csv
+import system
 import server/scenarios { CommandResult, run_command }
 import ./main
 
@@ -101,7 +103,7 @@ test "a comparison follows a column through its renamings" with scenarios {
 }
 
 test "a new name has to be free, and one that init would take" with scenarios {
-  command = "rename-column rt"
+  command = each("add-column", "rename-column rt")
   with_trials(() => {
     for name in ["who", "rt", "note"] {
       expect_refusal("{command} {name}", "there's already a column \"{name}\"")
@@ -121,5 +123,101 @@ test "a column that today's table lacks can't be changed" with scenarios {
     _ = output_of("rename-column rt latency")
     name = each("rt", "age")
     expect_refusal("rename-column {name} other", "there's no column \"{name}\"")
+  })
+}
+
+test "an added column goes last, and today's rows get its default" with scenarios {
+  with_trials(() => {
+    expect output_of("add-column excluded --default no") == "commit 2: added the column excluded\n"
+    expect output_of("add-column site") == "commit 3: added the column site\n"
+    _ = output_of(each("status", "merge"))
+    expect output_of("query --where excluded=no --where site= --where trial=1")
+      == "who,trial,rt,note,excluded,site\nP1,1,400,calm,no,\nP2,1,480,late,no,\n"
+  })
+}
+
+test "a commit from before a column was added doesn't have it" with scenarios {
+  with_trials(() => {
+    _ = output_of("add-column excluded --default no")
+    _ = output_of("commit -", "who,trial,excluded\nP1,2,yes\n")
+    expect output_of("query --at 1") == header + first_rows
+    expect output_of("query --at 2 --columns excluded") == "excluded\nno\nno\nno\n"
+    expect_refusal(
+      "{each("query", "cite paper")} --at 1 {each("--columns excluded", "--where excluded=no")}",
+      `there's no column "excluded"`,
+    )
+  })
+}
+
+test "a default is kept exactly as it's given" with scenarios {
+  value = each(" padded ", "a,b", `say "no"`, "two\nlines", "-Inf", "--default", "é")
+  with_trials(() => {
+    _ = output_of("add-column extra --default '{value}'")
+    _ = output_of("commit -", header + "P3,1,300,\n")
+    expect csv.rows(output_of("query --where 'rt<450' --columns extra"), ',')
+      == [["extra"], [value], [value]]
+  })
+}
+
+test "a default that isn't UTF-8 is refused, and not altered to fit" with scenarios {
+  value = system.decode_file_name(concat(["Troms", [0xf8]]))
+  with_trials(() => expect_refusal("add-column site --default {value}", "the default isn't UTF-8"))
+}
+
+test "a new row may leave out just the columns that have a default" with scenarios {
+  with_store(() => {
+    for arguments in ["flag --default no", "blank --default ''", "site"] {
+      _ = output_of("add-column {arguments}")
+    }
+
+    _ = output_of("rename-column flag excluded")
+    expect_refusal(
+      "commit -",
+      "line 2: the row is new, so it needs every column",
+      header + first_rows,
+    )
+    expect output_of("commit -", "who,trial,rt,note,site\nP1,1,400,,Oslo\n")
+      == "commit 5: 1 added, 0 corrected, 0 deleted\n"
+    _ = output_of("commit -", "who,trial,rt,note,site,excluded\nP2,1,480,,Rome,\n")
+    expect output_of("query --columns excluded,blank,site")
+      == "excluded,blank,site\nno,,Oslo\n,,Rome\n"
+  })
+}
+
+test "a correction that leaves out an added column keeps the row's cell" with scenarios {
+  with_trials(() => {
+    _ = output_of("add-column excluded --default no")
+    _ = output_of("add-column site")
+    expect output_of("commit -", "who,trial,excluded,site\nP1,1,no,\n") == "nothing to change\n"
+    _ = output_of("commit -", "who,trial,excluded\nP1,2,yes\n")
+    _ = output_of("commit -", "who,trial,rt\nP1,1,401\nP1,2,651\n")
+    expect output_of("query --columns rt,excluded,site")
+      == "rt,excluded,site\n401,no,\n651,yes,\n480,no,\n"
+  })
+}
+
+test "an added column can be cited, kept and compared like any other" with scenarios {
+  with_trials(() => {
+    _ = output_of("cite before")
+    _ = output_of("add-column excluded --default no")
+    _ = output_of("commit -", "who,trial,excluded\nP1,2,yes\n")
+    _ = output_of("cite after --columns excluded")
+    _ = output_of("commit -", "who,trial,excluded\nP1,1,yes\nP1,2,no\n")
+    _ = output_of("merge")
+    expect output_of("rerun after") == "excluded\nno\nyes\nno\n"
+    expect output_of("compare before") == "change," + header
+    expect output_of("compare after")
+      == "change,who,trial,excluded\nwas,P1,1,no\nnow,P1,1,yes\nwas,P1,2,yes\nnow,P1,2,no\n"
+  })
+}
+
+test "adding or renaming a column takes no space, for today or for a citation" with scenarios {
+  with_trials(() => {
+    _ = output_of("cite all")
+    report = output_of("space")
+    _ = output_of(each("add-column excluded --default no", "rename-column rt latency"))
+    expect output_of("space") == report
+    _ = output_of("merge")
+    expect output_of("space") == report
   })
 }

@@ -32,7 +32,7 @@ fn Selection.resolve(self, manifest: Manifest) -> Query {
   columns = if @columns is some(names) {
     schema.columns_named(split_names(names), commit)
   } else {
-    schema.columns()
+    schema.columns(commit)
   }
 
   conditions = @conditions.map(text => Condition.parse(text, schema, commit))
@@ -53,7 +53,7 @@ pub fn status(folder: Path) -> Report {
   schema = manifest.schema
   lines = [
     "key: {schema.names_of(schema.key_columns(), manifest.head).join(",")}",
-    "fields: {schema.names_of(schema.field_columns(), manifest.head).join(",")}",
+    "fields: {schema.names_of(schema.field_columns(manifest.head), manifest.head).join(",")}",
     "latest commit: {manifest.head}",
     "earliest readable commit: {manifest.horizon}",
     "citations: {manifest.citations.size}",
@@ -88,6 +88,7 @@ pub fn alter(folder: Path, alteration: Alteration) -> Report {
   var opened = store.open_to_change(folder)
   number = opened.commit([], alteration)
   outcome = match alteration {
+    :add(name, _) => "added the column {name}"
     :rename(from, to) => "renamed the column {from} to {to}"
   }
 

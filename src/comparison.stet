@@ -47,7 +47,7 @@ pub fn compare(store: Store, cited: Citation) -> Comparison {
 
   // Each line starts with the whole key, even if the citation left it out, to say which row it is.
   schema = store.manifest.schema
-  columns = schema.key_columns() + cited.query.columns.filter(column => column is :field(_))
+  columns = schema.key_columns() + cited.query.columns.filter(column => column is not :key(_))
   then = Query { ..cited.query, columns }
   today = Query { ..then, commit: store.manifest.head }
 

@@ -11,7 +11,7 @@ pub data Query { conditions: List<Condition>, columns: List<Column>, commit: Com
 
 // What a row held from the commit `since` up to, but not including, `until`. A version records its
 // own end, and doesn't just last until the next one, so dropping the next can't make it last
-// longer. A field is none once a merge has discarded it.
+// longer. A field is none once a merge has discarded it. Those that were added later aren't there.
 pub data Version { since: Commit, until: Commit?, fields: List<Text?> }
 
 // Some versions of one row, oldest first.
@@ -29,11 +29,13 @@ pub fn Version.cell(self, key: [Text], column: Column) -> Str? {
   claim match column {
     :key(at) => if at < key.size { result == key[at] } else { result is none }
     :field(at) => if at < @fields.size { result == @fields[at] } else { result is none }
+    :added(at, filler) => if at < @fields.size { result == @fields[at] } else { result == filler }
   }
 
   match column {
     :key(at) => try key.get(at)
     :field(at) => try (try @fields.get(at))
+    :added(at, filler) => if at < @fields.size { try @fields[at] } else { filler }
   }
 }
 

@@ -31,6 +31,7 @@ type Command =
   | init(Columns)  // create a store in an empty folder
   | commit(file: cli.FileOrDash)  // add or correct the rows in a CSV file
   | delete(file: cli.FileOrDash)  // delete the rows whose keys are in a CSV file
+  | add_column(name: Text, AddOptions)  // add a field, after the others
   | rename_column(old: Text, new: Text)  // give a column another name, from now on
   | query(QueryOptions)  // print some rows as CSV
   | cite(name: Text, QueryOptions)  // record a query, so that its result never changes
@@ -55,6 +56,10 @@ data QueryOptions {
   at: Commit?,             // the commit to read, if not the latest
 }
 
+data AddOptions {
+  default: cli.AnyText?,  // the cell for today's rows, and for any new row that leaves it out
+}
+
 data WithdrawOptions {
   even_if_absent: Bool,  // bar the participant although none of their rows are stored
 }
@@ -65,6 +70,8 @@ fn QueryOptions.selection(self) -> Selection {
 
 Options is cli.Cli { store as "STORE", command as "COMMAND" }
 Columns is cli.Cli { key as "--key A,B", fields as "--fields C,D" }
+
+AddOptions is cli.Cli { default as "--default VALUE" }
 
 QueryOptions is cli.Cli {
   conditions as "--where CONDITION"
@@ -80,11 +87,18 @@ fn read_csv(file: cli.FileOrDash) -> Text {
   contents.into_text() else fail Refused { reason: "the file isn't UTF-8" }
 }
 
+// An argument comes with some bytes escaped, and a cell has to be exactly what was typed.
+fn AddOptions.exact_default(self) -> Text? {
+  typed = system.raw_name_bytes((try @default).text())
+  typed.into_text() else fail Refused { reason: "the default isn't UTF-8" }
+}
+
 fn run(folder: Path, command: Command, block_size: Size) -> Report {
   match command {
     :init(columns) => commands.init(folder, columns.key, columns.fields)
     :commit(file) => commands.commit(folder, read_csv(file), block_size)
     :delete(file) => commands.delete(folder, read_csv(file), block_size)
+    :add_column(name, options) => commands.alter(folder, :add(name, options.exact_default()))
     :rename_column(from, to) => commands.alter(folder, :rename(from, to))
     :query(options) => commands.query(folder, options.selection())
     :cite(name, options) => commands.cite(folder, name, options.selection())

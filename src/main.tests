@@ -83,6 +83,8 @@ test "an option that's given twice is named, and nothing is made or changed" wit
     ("lab query --columns who --columns who", "--columns"),
     ("lab cite s --at 1 --at 1", "--at"),
     ("lab query --at=0 --at 1", "--at"),
+    ("lab add-column age --default 1 --default 1", "--default"),
+    ("lab add-column age --default '' --default=", "--default"),
   )
 
   with_trials(() => {

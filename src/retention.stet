@@ -85,8 +85,8 @@ spec fn is_read(key: [Text], version: Version, field: Int, pins: [Query]) -> Boo
 }
 
 pub spec fn names_field(query: Query, at: Int) -> Bool {
-  (any column in query.columns { column is :field(field) and field == at })
-    or any condition in query.conditions { condition.column is :field(field) and field == at }
+  (any column in query.columns { column.field_position() == at })
+    or any condition in query.conditions { condition.column.field_position() == at }
 }
 
 fn trim(key: [Text], version: Version, pins: [Query]) -> Version? {
@@ -128,9 +128,9 @@ pub fn mark_fields_read(edit marks: List<Bool>, query: Query) {
   for condition in query.conditions { mark_field(edit marks, condition.column) }
 }
 
-// As in `Version.cell`, a field that isn't there is never read.
+// A version that's older than a field has nothing of it to keep.
 fn mark_field(edit marks: List<Bool>, column: Column) {
-  if column is :field(at) and at < marks.size { marks[at] = true }
+  if column.field_position() is some(at) and at < marks.size { marks[at] = true }
 }
 
 // The pin at `at` is the only one that sees this old version, or that reads one of its fields.

@@ -16,8 +16,17 @@ pub fn is_padded(participant: Str) -> Bool {
 expect not is_padded(each("P1", "Pé", "P 1", "علی\u{200c}رضا"))
 
 // Where a row keeps a column: in its key, which never changes, or in each of its versions. This
-// identifies the column, whatever it's called.
-pub type Column = key(Size) | field(Size)
+// identifies the column, whatever it's called. Adding a field writes no rows, so the versions that
+// were there already end before its position, and have its `filler`.
+pub type Column = key(Size) | field(Size) | added(Size, filler: Text)
+
+// Returns the column's position in a version's fields, or none if it's in the key.
+pub fn Column.field_position(self) -> Size? {
+  match self {
+    :key(_) => none
+    :field(at) | :added(at, _) => at
+  }
+}
 
 // What a column was called at first, and since, with the oldest renaming first.
 pub data Name { first: Text, renamings: List<Renaming> = [] }
@@ -29,7 +38,15 @@ pub fn Name.at(self, commit: Commit) -> Str {
 
 pub type KeyNames = List<Name> where it.size > 0
 
-pub data Field { name: Name }
+// `since` is the commit that added the field, or 0 if the store was created with it. A new row may
+// leave it out if it has a default.
+pub data Field { name: Name, since: Commit = 0, default: Text? = none }
+
+fn Field.exists_at(self, commit: Commit) -> Bool { @since <= commit }
+
+fn Field.column(self, at: Size) -> Column {
+  if @since == 0 { :field(at) } else { :added(at, @default else "") }
+}
 
 pub data Schema { key: KeyNames, fields: List<Field> }
 
@@ -45,7 +62,7 @@ data SchemaV1 { key: Key, fields: List<Text> }
 pub SchemaV1 is Bytes
 
 // A change of columns, as the user asks for it.
-pub type Alteration = rename(from: Text, to: Text)
+pub type Alteration = add(name: Text, default: Text?) | rename(from: Text, to: Text)
 
 pub type ColumnError = invalid_name(Text) | repeated(Text) | unknown(Text) | taken(Text)
 
@@ -87,17 +104,18 @@ fn Schema.of_names(key: Key, fields: [Text]) -> Schema {
   }
 }
 
-pub fn Schema.has(self, column: Column) -> Bool {
+pub fn Schema.has(self, column: Column, commit: Commit) -> Bool {
   match column {
     :key(at) => at < @key.size
-    :field(at) => at < @fields.size
+    :field(at) | :added(at, _) =>
+      at < @fields.size and @fields[at].exists_at(commit) and column == @fields[at].column(at)
   }
 }
 
 pub fn Schema.name_of(self, column: Column, commit: Commit) -> Str {
   match column {
     :key(at) => @key[at].at(commit)
-    :field(at) => @fields[at].name.at(commit)
+    :field(at) | :added(at, _) => @fields[at].name.at(commit)
   }
 }
 
@@ -107,22 +125,30 @@ pub fn Schema.names_of(self, columns: [Column], commit: Commit) -> List<Text> {
 
 pub fn Schema.key_columns(self) -> List<Column> { List.filled_by(@key.size, at => Column.key(at)) }
 
-pub fn Schema.field_columns(self) -> List<Column> {
-  List.filled_by(@fields.size, at => Column.field(at))
+pub fn Schema.field_columns(self, commit: Commit) -> List<Column> {
+  var columns = List<Column>()
+  for at, field in @fields {
+    if field.exists_at(commit) { columns.push(field.column(at)) }
+  }
+
+  columns
 }
 
-pub fn Schema.columns(self) -> List<Column> { @key_columns() + @field_columns() }
+pub fn Schema.columns(self, commit: Commit) -> List<Column> {
+  @key_columns() + @field_columns(commit)
+}
 
 fn Schema.find(self, name: Str, commit: Commit) -> Column? {
   if @key.find_where(each => each.at(commit) == name) is some(at) { return :key(at) }
-  :field(try @fields.find_where(each => each.name.at(commit) == name))
+  at = try @fields.find_where(each => each.exists_at(commit) and each.name.at(commit) == name)
+  @fields[at].column(at)
 }
 
 pub fn Schema.column_named(self, name: Str, commit: Commit) -> Column {
   claim succeeds
     == (@key.any(each => each.at(commit) == name)
-      or @fields.any(each => each.name.at(commit) == name))
-  claim if succeeds { @has(result) and @name_of(result, commit) == name }
+      or @fields.any(each => each.exists_at(commit) and each.name.at(commit) == name))
+  claim if succeeds { @has(result, commit) and @name_of(result, commit) == name }
 
   @find(name, commit) else fail ColumnError.unknown(name)
 }
@@ -141,13 +167,17 @@ pub fn Schema.columns_named(self, names: [Text], commit: Commit) -> List<Column>
 // Changes the columns as of `commit`, which has to be later than any that changed them before.
 pub fn Schema.alter(edit self, alteration: Alteration, commit: Commit) {
   match alteration {
+    :add(name, default) => {
+      @check_new_name(name, commit)
+      @fields.push(Field { name: Name { first: name }, since: commit, default })
+    }
     :rename(from, to) => {
       column = @column_named(from, commit)
       @check_new_name(to, commit)
       renaming = Renaming { since: commit, name: to }
       match column {
         :key(at) => @key[at].renamings.push(renaming)
-        :field(at) => @fields[at].name.renamings.push(renaming)
+        :field(at) | :added(at, _) => @fields[at].name.renamings.push(renaming)
       }
     }
   }
@@ -191,7 +221,7 @@ test "columns are found by name" {
   schema = Schema.new(["who", "trial"], ["rt"])
   expect schema.columns_named(["rt", "trial"], 0) == [:field(0), :key(1)]
   expect schema.columns_named(["age"], 0) fails ColumnError.unknown("age")
-  expect schema.columns().map(column => schema.name_of(column, 0)) == ["who", "trial", "rt"]
+  expect schema.columns(0).map(column => schema.name_of(column, 0)) == ["who", "trial", "rt"]
 }
 
 test "a name that a filter couldn't spell is refused" {

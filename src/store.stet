@@ -289,8 +289,9 @@ fn decode_manifest(contents: [u8]) -> Manifest? {
 // A sound CRC only shows that these are the bytes that somebody wrote.
 fn Manifest.fits_schema(self) -> Bool {
   has_known_columns = @citations.all(cited => {
-    cited.query.columns.all(column => @schema.has(column))
-      and cited.query.conditions.all(condition => @schema.has(condition.column))
+    query = cited.query
+    query.columns.all(column => @schema.has(column, query.commit))
+      and query.conditions.all(condition => @schema.has(condition.column, query.commit))
   })
 
   has_known_columns

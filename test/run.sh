@@ -54,6 +54,12 @@ if cat lab/* | grep -qE 'hummed|sneezed|drug'; then
   exit 1
 fi
 
+# An argument reaches the program with U+10FE80 escaped, but a default has to be as it was given.
+rare=$(printf '\364\217\272\200')
+expect_exit 0 add-column site --default "$rare"
+expect_exit 0 query --columns site
+printf 'site\n%s\n' "$rare" | diff - out
+
 # Writers that start together all get their commits in, and a scan needs few open files.
 for trial in $(seq 2 101); do
   printf 'participant,trial,condition,rt_ms,note\nP2,%s,placebo,300,\n' "$trial" |
