@@ -71,8 +71,7 @@ pub fn commit_rows(edit store: Store, text: Str) -> Outcome {
 
   commit = store.manifest.head + 1
   schema = store.manifest.schema
-  field_columns = schema.field_columns(store.manifest.head)
-  defaults = schema.fields.map(field => field.default)
+  field_count = schema.field_columns(commit).size
   var written = List<History>(), added = 0
   for at, current in batch.current_versions(store) {
     row = batch.rows[at]
@@ -85,12 +84,7 @@ pub fn commit_rows(edit store: Store, text: Str) -> Outcome {
       fail row.refusal("the participant's id has an invisible character at one end")
     }
 
-    var fields = if current is some(version) {
-      fields_of(version, row.key, field_columns)
-    } else {
-      defaults
-    }
-
+    var fields = starting_fields(schema, commit, row.key, current)
     var is_changed = current is none
     for position, column in batch.columns {
       field = column.field_position() else continue
@@ -99,7 +93,10 @@ pub fn commit_rows(edit store: Store, text: Str) -> Outcome {
       is_changed = true
     }
 
-    if fields.has(none) { fail row.refusal("the row is new, so it needs every column") }
+    if fields.count(cell => cell is not none) < field_count {
+      fail row.refusal("the row is new, so it needs every column")
+    }
+
     if not is_changed { continue }
     if current is none { added += 1 }
     version = Version { since: commit, until: none, fields }
@@ -114,9 +111,15 @@ pub fn commit_rows(edit store: Store, text: Str) -> Outcome {
   }
 }
 
-// Also fills in the fields that have been added since the version was written.
-fn fields_of(version: Version, key: Key, field_columns: [Column]) -> List<Text?> {
-  field_columns.map(column => version.cell(key, column).map(cell => Text(cell)))
+// What a row gets in the fields that a file leaves out. That's none if the field has been dropped,
+// or if the row is new and the field has no default.
+fn starting_fields(schema: Schema, commit: Commit, key: Key, current: Version?) -> List<Text?> {
+  List<Text?>.filled_by(schema.fields.size, at => {
+    field = schema.fields[at]
+    if not field.exists_at(commit) { return none }
+    version = current else return field.default
+    Text(try version.cell(key, field.column(at)))
+  })
 }
 
 // Only the key's columns matter, so a query's output can be passed straight in.

@@ -121,8 +121,10 @@ test "a new name has to be free, and one that init would take" with scenarios {
 test "a column that today's table lacks can't be changed" with scenarios {
   with_trials(() => {
     _ = output_of("rename-column rt latency")
-    name = each("rt", "age")
+    _ = output_of("drop-column note")
+    name = each("rt", "note", "age")
     expect_refusal("rename-column {name} other", "there's no column \"{name}\"")
+    expect_refusal("drop-column {name}", "there's no column \"{name}\"")
   })
 }
 
@@ -219,5 +221,92 @@ test "adding or renaming a column takes no space, for today or for a citation" w
     expect output_of("space") == report
     _ = output_of("merge")
     expect output_of("space") == report
+  })
+}
+
+test "a dropped field leaves today's data at once, and stays in earlier commits" with scenarios {
+  with_trials(() => {
+    expect output_of("drop-column rt") == "commit 2: dropped the column rt\n"
+    expect output_of("status").starts_with("key: who,trial\nfields: note\nlatest commit: 2\n")
+    expect_refusal(
+      each("query --columns rt", "cite paper --where rt=400", "commit -", "delete -"),
+      `there's no column "rt"`,
+      header + first_rows,
+    )
+
+    expect output_of("commit -", "who,trial,note\nP1,1,calm\nP2,1,early\nP3,1,\n")
+      == "commit 3: 1 added, 1 corrected, 0 deleted\n"
+    expect output_of("query") == "who,trial,note\nP1,1,calm\nP1,2,sneezed\nP2,1,early\nP3,1,\n"
+    expect output_of("query --at 1") == header + first_rows
+  })
+}
+
+test "the key's columns and the only field can't be dropped" with scenarios {
+  with_store(() => {
+    for name in ["who", "trial"] {
+      expect_refusal(
+        "drop-column {name}",
+        "the column \"{name}\" is in the key, so it can't be dropped",
+      )
+    }
+
+    _ = output_of("drop-column rt")
+    expect_refusal(
+      "drop-column note",
+      `the column "note" is the only field, so it can't be dropped`,
+    )
+    _ = output_of("add-column site")
+    expect output_of("drop-column note") == "commit 3: dropped the column note\n"
+    expect output_of("query") == "who,trial,site\n"
+  })
+}
+
+test "a name that's used again has none of the old cells, nor the old default" with scenarios {
+  with_trials(() => {
+    _ = output_of("cite all")
+    _ = output_of("add-column site --default Oslo")
+    for name in ["note", "site"] {
+      _ = output_of("drop-column {name}")
+      _ = output_of(each("status", "merge"))
+      _ = output_of("add-column {name}")
+    }
+
+    expect output_of("query") == "who,trial,rt,note,site\nP1,1,400,,\nP1,2,650,,\nP2,1,480,,\n"
+    expect lab("commit -", header + "P3,1,300,\n").exit_code == 1
+    expect output_of("rerun all") == header + first_rows
+  })
+}
+
+test "a comparison leaves out the dropped columns, and names them" with scenarios {
+  with_trials(() => {
+    _ = output_of("add-column site --default Oslo")
+    _ = output_of("cite paper --columns site,rt,note")
+    _ = output_of("commit -", "who,trial,rt,note\nP1,1,400,redone\nP2,1,481,late\n")
+    for command in ["rename-column note remark", "drop-column remark", "drop-column site"] {
+      _ = output_of(command)
+    }
+
+    _ = output_of("add-column note")
+    _ = output_of(each("status", "merge"))
+    expect lab("compare paper") == CommandResult {
+      stdout: "change,who,trial,rt\nwas,P2,1,480\nnow,P2,1,481\n",
+      stderr: "paper: 3 rows, exactly as published\n"
+        + "From commit 2 to 7: 2 unchanged, 1 corrected, 0 added, 0 excluded, 0 deleted\n"
+        + "site has been dropped, and isn't compared\nnote has been dropped, and isn't compared\n",
+    }
+  })
+}
+
+test "a citation whose filter uses a dropped column is rerun, but not compared" with scenarios {
+  with_trials(() => {
+    _ = output_of("cite paper --where 'rt<500' --where note!=late --columns rt")
+    for command in ["rename-column note remark", "drop-column remark", "add-column note"] {
+      _ = output_of(command)
+    }
+
+    _ = output_of(each("status", "merge"))
+    expect_refusal("compare paper", `the citation's filter uses "note", which has been dropped`)
+    expect output_of("rerun paper") == "rt\n400\n"
+    expect output_of("verify") == "paper: 1 row, exactly as published\n"
   })
 }

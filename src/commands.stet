@@ -90,6 +90,7 @@ pub fn alter(folder: Path, alteration: Alteration) -> Report {
   outcome = match alteration {
     :add(name, _) => "added the column {name}"
     :rename(from, to) => "renamed the column {from} to {to}"
+    :drop(name) => "dropped the column {name}"
   }
 
   Report { output: "commit {number}: {outcome}\n" }
@@ -206,9 +207,10 @@ pub fn compare(folder: Path, name: Str) -> Report {
   found = comparison.compare(opened, cited)
   counts = Change.all.map(change => "{found.counts[Int(change)].with_commas()} {change.name}")
   span = "From commit {cited.query.commit} to {opened.manifest.head}"
+  notices = found.dropped.map(column => "\n{column} has been dropped, and isn't compared")
   Report {
     output: found.differences,
-    remark: "{describe_check(cited)}\n{span}: {counts.join(", ")}",
+    remark: "{describe_check(cited)}\n{span}: {counts.join(", ")}{notices.join("")}",
   }
 }
 

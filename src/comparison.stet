@@ -2,13 +2,15 @@
 import ./citation { Citation }
 import ./extract { Tally }
 import ./history { Commit, History, Query }
-import ./store { Store }
+import ./schema { Schema }
+import ./store { Refused, Store }
 
 // `excluded` rows still exist but no longer meet the filter. `added` ones are new or meet it now.
 pub type Change = unchanged | corrected | added | excluded | deleted
 
 // `differences` is CSV. `counts` has the number of rows for each kind of change, in their order.
-pub data Comparison { differences: Text, counts: List<Size> }
+// `dropped` has the citation's names for the columns that couldn't be compared.
+pub data Comparison { differences: Text, counts: List<Size>, dropped: List<Text> }
 
 fn change_in(history: History, cited: Query, head: Commit) -> Change? {
   // A row is called unchanged exactly when the citation has it, and today's answer is the same.
@@ -45,18 +47,21 @@ fn change_in(history: History, cited: Query, head: Commit) -> Change? {
 pub fn compare(store: Store, cited: Citation) -> Comparison {
   claim if succeeds { Citation.check returned _ }
 
-  // Each line starts with the whole key, even if the citation left it out, to say which row it is.
   schema = store.manifest.schema
-  columns = schema.key_columns() + cited.query.columns.filter(column => column is not :key(_))
-  then = Query { ..cited.query, columns }
-  today = Query { ..then, commit: store.manifest.head }
+  head = store.manifest.head
+  compared = comparable_part(cited, schema, head)
+
+  // Each line starts with the whole key, even if the citation left it out, to say which row it is.
+  columns = schema.key_columns() + compared.columns.filter(column => column is not :key(_))
+  then = Query { ..compared, columns }
+  today = Query { ..then, commit: head }
 
   var differences = "change,{extract.header_line(schema, then)}"
   var counts = List<Size>.filled(Change.all.size, 0)
   var tally = Tally.new(schema, cited.query)
   store.scan(history => {
     tally.add(history)
-    change = change_in(history, cited.query, today.commit) else return
+    change = change_in(history, compared, head) else return
     counts[Int(change)] += 1
     match change {
       :unchanged => {}
@@ -70,7 +75,19 @@ pub fn compare(store: Store, cited: Citation) -> Comparison {
   })
 
   cited.check(tally.fingerprint())
-  Comparison { differences, counts }
+  dropped = cited.query.columns.filter(column => not schema.has(column, head))
+  Comparison { differences, counts, dropped: schema.names_of(dropped, cited.query.commit) }
+}
+
+// Returns the citation's query without the columns that have been dropped.
+fn comparable_part(cited: Citation, schema: Schema, head: Commit) -> Query {
+  for condition in cited.query.conditions {
+    if schema.has(condition.column, head) { continue }
+    name = schema.name_of(condition.column, cited.query.commit)
+    fail Refused { reason: "the citation's filter uses \"{name}\", which has been dropped" }
+  }
+
+  Query { ..cited.query, columns: cited.query.columns.filter(column => schema.has(column, head)) }
 }
 
 fn labeled_line(label: Str, history: History, query: Query) -> Text {

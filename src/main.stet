@@ -33,6 +33,7 @@ type Command =
   | delete(file: cli.FileOrDash)  // delete the rows whose keys are in a CSV file
   | add_column(name: Text, AddOptions)  // add a field, after the others
   | rename_column(old: Text, new: Text)  // give a column another name, from now on
+  | drop_column(name: Text)  // take a field out of today's data
   | query(QueryOptions)  // print some rows as CSV
   | cite(name: Text, QueryOptions)  // record a query, so that its result never changes
   | citations  // list what was recorded of each citation
@@ -100,6 +101,7 @@ fn run(folder: Path, command: Command, block_size: Size) -> Report {
     :delete(file) => commands.delete(folder, read_csv(file), block_size)
     :add_column(name, options) => commands.alter(folder, :add(name, options.exact_default()))
     :rename_column(from, to) => commands.alter(folder, :rename(from, to))
+    :drop_column(name) => commands.alter(folder, :drop(name))
     :query(options) => commands.query(folder, options.selection())
     :cite(name, options) => commands.cite(folder, name, options.selection())
     :citations => commands.citations(folder)

@@ -38,13 +38,16 @@ pub fn Name.at(self, commit: Commit) -> Str {
 
 pub type KeyNames = List<Name> where it.size > 0
 
-// `since` is the commit that added the field, or 0 if the store was created with it. A new row may
-// leave it out if it has a default.
-pub data Field { name: Name, since: Commit = 0, default: Text? = none }
+// A field is in the table from the commit `since` up to, but not including, `until`. It keeps its
+// position once it's dropped, so that no later field can be given its cells. A new row may leave it
+// out if it has a default.
+pub data Field { name: Name, since: Commit = 0, until: Commit? = none, default: Text? = none }
 
-fn Field.exists_at(self, commit: Commit) -> Bool { @since <= commit }
+pub fn Field.exists_at(self, commit: Commit) -> Bool {
+  @since <= commit and (if @until is some(end) { commit < end } else { true })
+}
 
-fn Field.column(self, at: Size) -> Column {
+pub fn Field.column(self, at: Size) -> Column {
   if @since == 0 { :field(at) } else { :added(at, @default else "") }
 }
 
@@ -62,9 +65,18 @@ data SchemaV1 { key: Key, fields: List<Text> }
 pub SchemaV1 is Bytes
 
 // A change of columns, as the user asks for it.
-pub type Alteration = add(name: Text, default: Text?) | rename(from: Text, to: Text)
+pub type Alteration =
+  | add(name: Text, default: Text?)
+  | rename(from: Text, to: Text)
+  | drop(name: Text)
 
-pub type ColumnError = invalid_name(Text) | repeated(Text) | unknown(Text) | taken(Text)
+pub type ColumnError =
+  | invalid_name(Text)
+  | repeated(Text)
+  | unknown(Text)
+  | taken(Text)
+  | in_key(Text)
+  | only_field(Text)
 
 pub ColumnError is Shown {
   fn text(self) -> Text {
@@ -74,6 +86,8 @@ pub ColumnError is Shown {
       :repeated(name) => "the column \"{name}\" is named twice"
       :unknown(name) => "there's no column \"{name}\""
       :taken(name) => "there's already a column \"{name}\""
+      :in_key(name) => "the column \"{name}\" is in the key, so it can't be dropped"
+      :only_field(name) => "the column \"{name}\" is the only field, so it can't be dropped"
     }
   }
 }
@@ -179,6 +193,11 @@ pub fn Schema.alter(edit self, alteration: Alteration, commit: Commit) {
         :key(at) => @key[at].renamings.push(renaming)
         :field(at) | :added(at, _) => @fields[at].name.renamings.push(renaming)
       }
+    }
+    :drop(name) => {
+      at = @column_named(name, commit).field_position() else fail ColumnError.in_key(name)
+      if @field_columns(commit).size == 1 { fail ColumnError.only_field(name) }
+      @fields[at].until = commit
     }
   }
 }
