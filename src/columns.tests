@@ -1,7 +1,7 @@
 // Adds, renames and drops columns, by running the real main on a simulated machine.
 import csv
 import system
-import server/scenarios { CommandResult, run_command }
+import server/scenarios { CommandResult, count_files_containing, run_command }
 import ./main
 
 const header = "who,trial,rt,note\n"
@@ -308,5 +308,74 @@ test "a citation whose filter uses a dropped column is rerun, but not compared" 
     expect_refusal("compare paper", `the citation's filter uses "note", which has been dropped`)
     expect output_of("rerun paper") == "rt\n400\n"
     expect output_of("verify") == "paper: 1 row, exactly as published\n"
+  })
+}
+
+fn stored_notes() -> List<Str> {
+  ["calm", "sneezed", "late"].filter(note => count_files_containing(note) > 0)
+}
+
+test "a merge discards the dropped cells, except those that a citation sees" with scenarios {
+  with_trials(() => {
+    _ = output_of("cite times --columns rt")
+    _ = output_of("drop-column note")
+    _ = output_of("cite fast --where 'rt<500' --at 1")
+    _ = output_of("merge")
+    expect stored_notes() == ["calm", "late"]
+
+    _ = output_of("commit -", "who,trial,rt\nP1,1,401\n")
+    _ = output_of("merge")
+    expect output_of("rerun fast") == header + "P1,1,400,calm\nP2,1,480,late\n"
+    _ = output_of("withdraw P2")
+    expect stored_notes() == ["calm"]
+
+    _ = output_of("retract fast")
+    _ = output_of("merge")
+    expect stored_notes().is_empty()
+    expect output_of("query") == "who,trial,rt\nP1,1,401\nP1,2,650\n"
+  })
+}
+
+test "dropped cells count as kept for citations, and never as today's data" with scenarios {
+  with_trials(() => {
+    _ = output_of("cite first --where trial=1 --columns note")
+    _ = output_of("cite second --where who=P2")
+    _ = output_of("drop-column note")
+
+    // Both citations see "late", only the first sees "calm", and neither sees "sneezed".
+    expect output_of("space") == """
+      citation  commit  rows  withdrawn  bytes held alone
+      first          1     2          0                 4
+      second         1     1          0                 0
+
+      today's data        81
+      kept for citations   8
+      a merge would free   7
+      bytes in segments   96
+
+      """
+  })
+}
+
+test "a study goes on after a renaming, a drop and an addition" with scenarios {
+  scenarios.run(main.main, autostart: false, () => {
+    expect output_of("init --key participant,trial --fields rt_ms,note")
+      == "created an empty store\n"
+    rows = "participant,trial,rt_ms,note\nP1,1,412,sneezed\nP1,2,655,\nP2,1,480,arrived late\n"
+    expect output_of("commit -", rows) == "commit 1: 3 added, 0 corrected, 0 deleted\n"
+    expect output_of("cite s --where 'rt_ms<500'")
+      == "s\n  commit: 1\n  where: rt_ms < 500\n  columns: participant,trial,rt_ms,note\n  rows: 2\n"
+        + "  sha256: cc8fdf01a2bc3fd5756cb6f295a3c7e3bfd2cd0d117494b894f33b7a9d7c6d51\n"
+
+    expect output_of("rename-column rt_ms latency")
+      == "commit 2: renamed the column rt_ms to latency\n"
+    expect output_of("drop-column note") == "commit 3: dropped the column note\n"
+    expect output_of("add-column note --default none") == "commit 4: added the column note\n"
+    expect output_of("query --where 'latency>450'")
+      == "participant,trial,latency,note\nP1,2,655,none\nP2,1,480,none\n"
+    expect lab("rerun s") == CommandResult {
+      stdout: "participant,trial,rt_ms,note\nP1,1,412,sneezed\nP2,1,480,arrived late\n",
+      stderr: "s: 2 rows, exactly as published\n",
+    }
   })
 }

@@ -1,11 +1,12 @@
-// Decides what a merge keeps of a row. A pin is the query of a citation.
+// Decides what a merge keeps of a row. A pin is the query of a citation, and `dropped` has the
+// positions of the fields that today's table no longer has.
 import ./history { History, Query, Version }
 import ./schema { Column }
 
 part retention_proof
 
-// Keeps the current version whole, and of the old ones only what the pins can see.
-pub fn compact(history: History, pins: [Query]) -> History {
+// Keeps what's in today's table, and of everything else only what the pins can see.
+pub fn compact(history: History, pins: [Query], dropped: [Size]) -> History {
   claim result.key == history.key
 
   // Each citation gets the same row with the same fields, or still gets none.
@@ -13,7 +14,7 @@ pub fn compact(history: History, pins: [Query]) -> History {
 
   // So does any query of today's data.
   claim every query: Query {
-    if is_up_to_date(query, history) { result.row(query) == history.row(query) }
+    if is_up_to_date(query, history, dropped) { result.row(query) == history.row(query) }
   }
 
   // Nothing slips in: no query, cited or not, gains a row that it didn't have.
@@ -21,27 +22,28 @@ pub fn compact(history: History, pins: [Query]) -> History {
     if history.row(query) is none { result.row(query) is none }
   }
 
-  // No old version or field is kept that no citation needs.
-  claim every version in result.versions { is_all_needed(history.key, version, pins) }
+  // No old version or field, and no dropped cell, is kept that no citation needs.
+  claim every version in result.versions { is_all_needed(history.key, version, pins, dropped) }
 
   // This says exactly what's kept, so that the space figures can compare two merges.
-  claim result.versions == history.versions.filter_map(each => needed_part(history.key, each, pins))
+  claim result.versions
+    == history.versions.filter_map(each => needed_part(history.key, each, pins, dropped))
 
   var versions = List<Version>()
   for at, version in history.versions {
     // The queries that matter can't tell what's been kept so far from what's been read.
     invariant every query: Query {
-      if pins.has(query) or is_up_to_date(query, history) {
+      if pins.has(query) or is_up_to_date(query, history, dropped) {
         agree(query, history.key, versions, history.versions[..at])
       }
     }
 
-    if trim(history.key, version, pins) is some(kept) { versions.push(kept) }
+    if trim(history.key, version, pins, dropped) is some(kept) { versions.push(kept) }
   }
 
   compacted = History { key: history.key, versions }
   prove every query: Query {
-    if pins.has(query) or is_up_to_date(query, history) {
+    if pins.has(query) or is_up_to_date(query, history, dropped) {
       compacted.row(query) == history.row(query)
     }
   } by {
@@ -51,26 +53,36 @@ pub fn compact(history: History, pins: [Query]) -> History {
   compacted
 }
 
-spec fn is_up_to_date(query: Query, history: History) -> Bool {
-  every version in history.versions {
+spec fn is_up_to_date(query: Query, history: History, dropped: [Size]) -> Bool {
+  avoids(query, dropped) and every version in history.versions {
     if version.until is some(end) { end <= query.commit }
   }
 }
 
-spec fn is_all_needed(key: [Text], version: Version, pins: [Query]) -> Bool {
-  if version.until is none { return true }
-  (any pin in pins { pin.sees(key, version) }) and every at in 0..version.fields.size {
-    version.fields[at] is none
-      or any pin in pins { pin.sees(key, version) and names_field(pin, at) }
-  }
+pub spec fn avoids(query: Query, dropped: [Size]) -> Bool {
+  every at in dropped { not names_field(query, at) }
+}
+
+spec fn is_in_table(version: Version, field: Int, dropped: [Size]) -> Bool {
+  version.until is none and not any at in dropped { at == field }
+}
+
+spec fn is_all_needed(key: [Text], version: Version, pins: [Query], dropped: [Size]) -> Bool {
+  (version.until is none or any pin in pins { pin.sees(key, version) })
+    and every at in 0..version.fields.size {
+      version.fields[at] is none
+        or is_in_table(version, at, dropped)
+        or any pin in pins { pin.sees(key, version) and names_field(pin, at) }
+    }
 }
 
 // What has to be kept of a version, which is none if it can go.
-spec fn needed_part(key: [Text], version: Version, pins: [Query]) -> Version? {
-  if version.until is none { return version }
-  if not is_seen(key, version, pins) { return none }
+spec fn needed_part(key: [Text], version: Version, pins: [Query], dropped: [Size]) -> Version? {
+  if version.until is none and dropped.size == 0 { return version }
+  if version.until is not none and not is_seen(key, version, pins) { return none }
   fields = range_list(0, version.fields.size).map(at => {
-    if is_read(key, version, at, pins) { version.fields[at] } else { none }
+    is_needed = is_in_table(version, at, dropped) or is_read(key, version, at, pins)
+    if is_needed { version.fields[at] } else { none }
   })
 
   Version { ..version, fields }
@@ -89,24 +101,34 @@ pub spec fn names_field(query: Query, at: Int) -> Bool {
     or any condition in query.conditions { condition.column.field_position() == at }
 }
 
-fn trim(key: [Text], version: Version, pins: [Query]) -> Version? {
-  claim result == needed_part(key, version, pins)
-  claim if version.until is none { result == version }
+fn trim(key: [Text], version: Version, pins: [Query], dropped: [Size]) -> Version? {
+  claim result == needed_part(key, version, pins, dropped)
+  claim every query: Query {
+    if version.until is none and avoids(query, dropped) { stands_in(query, key, result, version) }
+  }
+
   claim every query: Query {
     if result is some(kept) and query.sees(key, kept) { query.sees(key, version) }
   }
 
   claim every pin in pins { stands_in(pin, key, result, version) }
-  claim if result is some(kept) { is_all_needed(key, kept, pins) }
+  claim if result is some(kept) { is_all_needed(key, kept, pins, dropped) }
 
-  if version.until is none { return version }
-  if not pins.any(pin => pin.sees(key, version)) { return none }
+  is_current = version.until is none
+  if is_current and dropped.is_empty() { return version }
+  if not is_current and not pins.any(pin => pin.sees(key, version)) { return none }
 
-  var is_needed = List.filled(version.fields.size, false)
+  var is_needed = List.filled(version.fields.size, is_current)
+  for at in dropped {
+    if at < is_needed.size { is_needed[at] = false }
+  }
+
   for done, pin in pins {
-    // The marks are on just the fields that the pins so far read.
+    // The marks are on just the fields that are in today's table, or that the pins so far read.
     invariant is_needed.size == version.fields.size
-    invariant every at, mark in is_needed { mark == is_read(key, version, at, pins[..done]) }
+    invariant every at, mark in is_needed {
+      mark == (is_in_table(version, at, dropped) or is_read(key, version, at, pins[..done]))
+    }
 
     if pin.sees(key, version) { mark_fields_read(edit is_needed, pin) }
   }
@@ -133,9 +155,19 @@ fn mark_field(edit marks: List<Bool>, column: Column) {
   if column.field_position() is some(at) and at < marks.size { marks[at] = true }
 }
 
-// The pin at `at` is the only one that sees this old version, or that reads one of its fields.
-pub spec fn holds_alone(key: [Text], version: Version, pins: [Query], at: Int) -> Bool {
-  if version.until is none { return false }
+// A merge may trim this version, and the pin at `at` is the only one to use some part of it.
+pub spec fn holds_alone(
+  key: [Text],
+  version: Version,
+  pins: [Query],
+  dropped: [Size],
+  at: Int,
+) -> Bool {
+  (version.until is not none or dropped.size > 0) and uses_alone(key, version, pins, at)
+}
+
+// The pin at `at` is the only one that sees this version, or that reads one of its fields.
+pub spec fn uses_alone(key: [Text], version: Version, pins: [Query], at: Int) -> Bool {
   sees_alone(key, version, pins, at)
     or any field in 0..version.fields.size { reads_alone(key, version, field, pins, at) }
 }

@@ -25,12 +25,16 @@ proof fn same_row(query: Query, a: History, b: History) {
 }
 
 // A merge keeps the same without a pin that holds nothing alone.
-pub proof fn frees_nothing(history: History, pins: [Query], at: Int) {
+pub proof fn frees_nothing(history: History, pins: [Query], dropped: [Size], at: Int) {
   require 0 <= at < pins.size
-  require every version in history.versions { not holds_alone(history.key, version, pins, at) }
-  claim compact(history, pins.without(at)) == compact(history, pins)
+  require every version in history.versions {
+    not holds_alone(history.key, version, pins, dropped, at)
+  }
+
+  claim compact(history, pins.without(at), dropped) == compact(history, pins, dropped)
 
   prove every version in history.versions {
-    needed_part(history.key, version, pins.without(at)) == needed_part(history.key, version, pins)
+    needed_part(history.key, version, pins.without(at), dropped)
+      == needed_part(history.key, version, pins, dropped)
   }
 }

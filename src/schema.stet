@@ -152,6 +152,16 @@ pub fn Schema.columns(self, commit: Commit) -> List<Column> {
   @key_columns() + @field_columns(commit)
 }
 
+// Returns the positions of the fields that have been dropped.
+pub fn Schema.dropped_fields(self) -> List<Size> {
+  var dropped = List<Size>()
+  for at, field in @fields {
+    if field.until is not none { dropped.push(at) }
+  }
+
+  dropped
+}
+
 fn Schema.find(self, name: Str, commit: Commit) -> Column? {
   if @key.find_where(each => each.at(commit) == name) is some(at) { return :key(at) }
   at = try @fields.find_where(each => each.exists_at(commit) and each.name.at(commit) == name)

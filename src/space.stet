@@ -1,7 +1,7 @@
 // What the stored bytes are kept for. Each figure comes from running the merge's own rule and
 // measuring what it would write, so it's exact.
 import ./history { History, Query, Version }
-import ./retention { holds_alone, names_field, reads_alone, sees_alone }
+import ./retention { names_field, reads_alone, sees_alone, uses_alone }
 import ./segment
 import ./store { Store }
 
@@ -14,55 +14,59 @@ pub data Usage {
 
 pub fn measure(store: Store) -> Usage {
   pins = store.manifest.cited_queries()
+  dropped = store.manifest.schema.dropped_fields()
   var usage = Usage { today: 0, merged: 0, alone: List.filled(pins.size, 0) }
-  store.scan(history => usage.add(history, pins))
+  store.scan(history => usage.add(history, pins, dropped))
   usage
 }
 
-fn Usage.add(edit self, history: History, pins: [Query]) {
+fn Usage.add(edit self, history: History, pins: [Query], dropped: [Size]) {
   require @alone.size == pins.size
-  claim @today == old @today + size_after_merge(history, [])
-  claim @merged == old @merged + size_after_merge(history, pins)
+  claim @today == old @today + size_after_merge(history, [], dropped)
+  claim @merged == old @merged + size_after_merge(history, pins, dropped)
 
   // Each citation is charged just what a merge would free of this row, if it were given up.
   claim @alone.size == pins.size and every at in 0..pins.size {
-    freed = size_after_merge(history, pins) - size_after_merge(history, pins.without(at))
+    freed = size_after_merge(history, pins, dropped)
+      - size_after_merge(history, pins.without(at), dropped)
     @alone[at] == (old @alone)[at] + freed
   }
 
-  merged = size_after_merge(history, pins)
+  merged = size_after_merge(history, pins, dropped)
   @merged += merged
-  @today += size_after_merge(history, [])
-  holders = sole_holders(history, pins)
+  @today += size_after_merge(history, [], dropped)
+  holders = sole_holders(history, pins, dropped)
   for done, at in holders {
     // Each holder so far has been charged once, and nobody else has.
     invariant every each in 0..pins.size {
       if holders[..done].has(each) {
-        @alone[each] == (old @alone)[each] + merged - size_after_merge(history, pins.without(each))
+        @alone[each]
+          == (old @alone)[each] + merged - size_after_merge(history, pins.without(each), dropped)
       } else {
         @alone[each] == (old @alone)[each]
       }
     }
 
-    @alone[at] += merged - size_after_merge(history, pins[..at] + pins[at + 1..])
+    @alone[at] += merged - size_after_merge(history, pins[..at] + pins[at + 1..], dropped)
   }
 }
 
-fn size_after_merge(history: History, pins: [Query]) -> Size {
-  kept = retention.compact(history, pins)
+fn size_after_merge(history: History, pins: [Query], dropped: [Size]) -> Size {
+  kept = retention.compact(history, pins, dropped)
   if kept.versions.is_empty() { 0 } else { segment.stored_size(kept) }
 }
 
-// Returns the positions of the pins that are alone in needing an old version, or a field of one.
-// Leaving out any other frees nothing, and trying them all would take quadratic time.
-fn sole_holders(history: History, pins: [Query]) -> List<Size> {
+// Returns the positions of the pins that are alone in needing a version that a merge may trim, or a
+// field of one. Leaving out any other frees nothing, and trying them all would take quadratic time.
+fn sole_holders(history: History, pins: [Query], dropped: [Size]) -> List<Size> {
   // Giving up a citation that's left out changes nothing in what a merge keeps.
   claim every at in 0..pins.size {
     if not result.has(at) {
-      retention.compact(history, pins.without(at)) == retention.compact(history, pins)
+      retention.compact(history, pins.without(at), dropped)
+        == retention.compact(history, pins, dropped)
     }
   } by {
-    retention.frees_nothing(history, pins, at)
+    retention.frees_nothing(history, pins, dropped, at)
   }
 
   // None is counted twice.
@@ -70,7 +74,8 @@ fn sole_holders(history: History, pins: [Query]) -> List<Size> {
 
   var holders = List<Size>()
   for version in history.versions {
-    if version.until is not none { add_holders(edit holders, history.key, version, pins) }
+    if version.until is none and dropped.is_empty() { continue }
+    add_holders(edit holders, history.key, version, pins)
   }
 
   holders
@@ -80,7 +85,7 @@ fn add_holders(edit holders: List<Size>, key: [Text], version: Version, pins: [Q
   proved require every at in holders { holders.count_of(at) == 1 }
   claim every at in holders { holders.count_of(at) == 1 }
   claim every at in 0..pins.size {
-    if (old holders).has(at) or holds_alone(key, version, pins, at) { holders.has(at) }
+    if (old holders).has(at) or uses_alone(key, version, pins, at) { holders.has(at) }
   }
 
   viewers = viewers_of(key, version, pins)
