@@ -23,55 +23,103 @@ type Scores = List<Small> where 1 <= it.size <= 3
 // From one row in a block to a dozen.
 type BlockSize = Int where 1 <= it <= 500
 
-// Each note is written only once, so searching the disk for it tells whether that field was kept.
-data Row { who: Int, trial: Int, score: Int, note: Text }
+// Each note is written only once, so searching the disk for it tells whether that cell was kept.
+type Kind = who | trial | score | note
 
-table Filter | options: Str {
-  open       | ""
-  low        | "--where 'score<1'"
-  not_low    | "--where score!=0"
-  narrow     | "--where 'score<=1' --where who!=P1"
-  noted      | "--where note!="
-}
+// No two columns ever have the same `id`.
+data Column { id: Int, kind: Kind, name: Text, default: Text? = none }
 
-fn Filter.accepts(self, row: Row) -> Bool {
-  match self {
-    :open | :noted => true
-    :low => row.score < 1
-    :not_low => row.score != 0
-    :narrow => row.score <= 1 and ids[row.who] != "P1"
+// `cells` has the fields, by their ids.
+data Row { who: Int, trial: Int, cells: Map<Int, Text> }
+
+data Table { columns: List<Column>, rows: List<Row> }
+
+fn Row.cell(self, column: Column) -> Text {
+  match column.kind {
+    :who => ids[@who]
+    :trial => "{@trial}"
+    :score | :note => @cells[column.id]
   }
 }
 
-table Choice | names: Str {
-  everything | "who,trial,score,note"
-  people     | "who"
-  scores     | "score"
-  notes      | "note,trial"
+fn Row.line(self, columns: [Column]) -> Text {
+  cells = columns.map(column => @cell(column))
+  if cells == [""] { "\"\"\n" } else { cells.join(",") + "\n" }
 }
 
-fn Choice.line(self, row: Row) -> Text {
+fn names_of(columns: [Column]) -> Text { columns.map(column => column.name).join(",") }
+
+fn csv_of(columns: [Column], rows: [Row]) -> Text {
+  "{names_of(columns)}\n" + rows.map(row => row.line(columns)).join("")
+}
+
+fn Table.key(self) -> List<Column> { @columns[..2] }
+
+fn Table.has(self, column: Column) -> Bool { @columns.any(each => each.id == column.id) }
+
+// Returns the last column of each kind that the table has.
+fn Table.pick(self, kinds: [Kind]) -> List<Column> {
+  kinds.filter_map(kind => @columns.last_where(column => column.kind == kind))
+}
+
+table Test  | kind: Kind | text: Str {
+  below_1   | :score     | "<1"
+  not_0     | :score     | "!=0"
+  at_most_1 | :score     | "<=1"
+  not_p1    | :who       | "!=P1"
+  not_empty | :note      | "!="
+}
+
+fn Test.accepts(self, cell: Str) -> Bool {
   match self {
-    :everything => "{ids[row.who]},{row.trial},{row.score},{row.note}\n"
-    :people => "{ids[row.who]}\n"
-    :scores => "{row.score}\n"
-    :notes => "{row.note},{row.trial}\n"
+    :below_1 => cell == "0"
+    :not_0 => cell != "0"
+    :at_most_1 => cell == "0" or cell == "1"
+    :not_p1 => cell != "P1"
+    :not_empty => cell != ""
   }
 }
 
-// A comparison shows the whole key, and then the chosen fields.
-fn Choice.keyed_line(self, row: Row) -> Text {
-  match self {
-    :everything => @line(row)
-    :people => "{row.key()}\n"
-    :scores => "{row.key()},{row.score}\n"
-    :notes => "{row.key()},{row.note}\n"
+type Filter = open | low | not_low | narrow | noted
+
+fn Filter.conditions(self, source: Table) -> List<(Column, Test)> {
+  tests: List<Test> = match self {
+    :open => []
+    :low => [:below_1]
+    :not_low => [:not_0]
+    :narrow => [:at_most_1, :not_p1]
+    :noted => [:not_empty]
   }
+
+  tests.flat_map(each => source.pick([each.kind]).map(column => (column, each)))
 }
 
-fn Choice.csv(self, rows: [Row]) -> Text { "{@names}\n" + rows.map(row => @line(row)).join("") }
+type Choice = everything | people | scores | notes
 
-data Paper { name: Text, filter: Filter, choice: Choice, rows: List<Row>, published: Int }
+fn Choice.columns(self, source: Table) -> List<Column> {
+  picked = match self {
+    :everything => source.columns
+    :people => source.pick([:who])
+    :scores => source.pick([:score])
+    :notes => source.pick([:note, :trial])
+  }
+
+  if picked.is_empty() { source.key() } else { picked }
+}
+
+// The columns have the names that they had at the paper's commit.
+data Paper {
+  name: Text,
+  key: List<Column>,
+  conditions: List<(Column, Test)>,
+  columns: List<Column>,
+  rows: List<Row> = [],
+  published: Int = 0,
+}
+
+fn Paper.accepts(self, row: Row) -> Bool {
+  @conditions.all(((column, each)) => each.accepts(row.cell(column)))
+}
 
 fn Paper.removed(self) -> Int { @published - @rows.size }
 
@@ -105,7 +153,7 @@ type Step =
 type Steps = List<Step> where it.size <= 30
 
 type Study {
-  tables: List<List<Row>> = [[]],  // one for each commit since the last merge
+  tables: List<Table>,  // one for each commit since the last merge
   head: Int = 0,
   papers: List<Paper> = [],
   withdrawn: Set<Int> = Set(),
@@ -118,25 +166,36 @@ fn output_of(arguments: Str, input: Str = "") -> Text {
   ran.stdout
 }
 
-fn Study.today(self) -> List<Row> { @tables[@tables.size - 1] }
+fn Study.today(self) -> Table { @tables[@tables.size - 1] }
 
 fn Study.commit(edit self, rows: [Row]) {
-  if rows == @today() { return }
-  @tables.push(rows.sorted_by(row => (row.who, row.trial)))
+  sorted = rows.sorted_by(row => (row.who, row.trial))
+  if sorted == @today().rows { return }
+  @tables.push(Table { ..@today(), rows: sorted })
   @head += 1
 }
 
 // The file has the rows last first, so it's the program that has to sort them.
 fn Study.write(edit self, people: [Int], scores: [Small], label: Str) {
-  written = people.flat_map(who => List.filled_by(scores.size, at => {
-    Row { who, trial: first_trial + at, score: scores[at], note: "<{who}.{at} of {label}>" }
-  }))
+  today = @today()
+  var written = List<Row>()
+  for who in people {
+    for at, score in scores {
+      var row = Row { who, trial: first_trial + at, cells: Map() }
+      for column in today.columns[2..] {
+        note = "<{who}.{at}.{column.id} of {label}>"
+        row.cells[column.id] = if column.kind is :note { note } else { "{score}" }
+        if column.kind is :note { @notes.push(note) }
+      }
+
+      written.push(row)
+    }
+  }
 
   is_refused = people.any(who => @withdrawn.has(who))
-  ran = run_command("lab commit -", input: Choice.everything.csv(written.reversed()))
+  ran = run_command("lab commit -", input: csv_of(today.columns, written.reversed()))
   expect ran.exit_code == Int(is_refused)
-  @notes.extend(written.map(row => row.note))
-  if not is_refused { @commit(other_rows(@today(), written) + written) }
+  if not is_refused { @commit(other_rows(today.rows, written) + written) }
 }
 
 fn Row.key(self) -> Text { "{ids[@who]},{@trial}" }
@@ -146,7 +205,8 @@ fn other_rows(rows: [Row], picked: [Row]) -> List<Row> {
 }
 
 fn Study.take_step(edit self, step: Step, number: Int) {
-  rows = @today()
+  today = @today()
+  rows = today.rows
   match step {
     :write(who, scores) => @write([who], scores, "step {number}")
     :write_everyone(scores) => {
@@ -154,27 +214,36 @@ fn Study.take_step(edit self, step: Step, number: Int) {
       @write(people, scores, "step {number}")
     }
     :rescore(pick, score) => {
-      picked = pick.of(rows)
-      lines = picked.map(row => "{row.key()},{score}\n")
-      _ = output_of("commit -", "who,trial,score\n" + lines.join(""))
-      @commit(rows.map(row => if picked.has(row) { Row { ..row, score } } else { row }))
+      [column] = today.pick([:score]) else return
+      var picked = pick.of(rows)
+      for edit row in picked { row.cells[column.id] = "{score}" }
+      _ = output_of("commit -", csv_of(today.key() + [column], picked))
+      @commit(other_rows(rows, picked) + picked)
     }
     :delete(pick) => {
       picked = pick.of(rows)
-      _ = output_of("delete -", "who,trial\n" + picked.map(row => "{row.key()}\n").join(""))
+      _ = output_of("delete -", csv_of(today.key(), picked))
       @commit(other_rows(rows, picked))
     }
-    :cite(filter, choice, commits_back) => {
-      back = min(commits_back, @tables.size - 1)
-      name = "paper{number}"
-      _ = output_of("cite {name} {filter.options} --columns {choice.names} --at {@head - back}")
-      cited = @tables[@tables.size - 1 - back].filter(row => filter.accepts(row))
-      @papers.push(Paper { name, filter, choice, rows: cited, published: cited.size })
-    }
+    :cite(filter, choice, commits_back) =>
+      @cite("paper{number}", filter, choice, min(commits_back, @tables.size - 1))
     :merge => @merge()
     :withdraw(who) => @withdraw(who)
     :retract(pick) => if not @papers.is_empty() { @retract(Int(pick) % @papers.size) }
   }
+}
+
+fn Study.cite(edit self, name: Str, filter: Filter, choice: Choice, commits_back: Int) {
+  source = @tables[@tables.size - 1 - commits_back]
+  conditions = filter.conditions(source)
+  var paper = Paper { name, key: source.key(), conditions, columns: choice.columns(source) }
+  paper.rows = source.rows.filter(row => paper.accepts(row))
+  paper.published = paper.rows.size
+
+  options = conditions.map(((column, each)) => "--where '{column.name}{each.text}'").join(" ")
+  at = @head - commits_back
+  _ = output_of("cite {name} {options} --columns {names_of(paper.columns)} --at {at}")
+  @papers.push(paper)
 }
 
 fn Study.withdraw(edit self, who: Int) {
@@ -185,7 +254,7 @@ fn Study.withdraw(edit self, who: Int) {
   }
 
   @withdrawn.add(who)
-  for edit earlier in @tables { earlier.retain(row => row.who != who) }
+  for edit earlier in @tables { earlier.rows.retain(row => row.who != who) }
 
   var losses = ""
   for edit paper in @papers {
@@ -210,7 +279,7 @@ fn Study.withdraw(edit self, who: Int) {
 
 // A row is stored for as long as a readable commit or a paper has it.
 fn Study.stored_rows(self, who: Int) -> Int {
-  rows = @tables.flat_map(each => each) + @papers.flat_map(paper => paper.rows)
+  rows = @tables.flat_map(each => each.rows) + @papers.flat_map(paper => paper.rows)
   Set.of(rows.filter(row => row.who == who).map(row => row.trial)).size
 }
 
@@ -253,39 +322,49 @@ fn figure(label: Str) -> Int {
 }
 
 fn Study.check(self) {
-  for at, rows in @tables {
+  for at, earlier in @tables {
     commit = @head - (@tables.size - 1 - at)
     if at == 0 or commit == @head {
-      expect output_of("query --at {commit}") == Choice.everything.csv(rows)
+      expect output_of("query --at {commit}") == csv_of(earlier.columns, earlier.rows)
     }
   }
 
   for paper in @papers {
     ran = run_command("lab rerun {paper.name}")
-    expect (ran.exit_code, ran.stdout) == (0, paper.choice.csv(paper.rows))
+    expect (ran.exit_code, ran.stdout) == (0, csv_of(paper.columns, paper.rows))
     expect ran.stderr == paper.notice()
   }
 
+  needed = @needed_cells()
   for note in @notes {
-    expect (note, count_files_containing(note) > 0) == (note, @needs(note))
+    expect (note, count_files_containing(note) > 0) == (note, needed.has(note))
   }
 }
 
-fn Study.needs(self, note: Str) -> Bool {
-  @tables.any(rows => rows.any(row => row.note == note)) or @papers.any(paper => {
-    reads_notes = paper.filter is :noted or paper.choice is :everything | :notes
-    reads_notes and paper.rows.any(row => row.note == note)
-  })
+fn Study.needed_cells(self) -> Set<Text> {
+  var cells = Set<Text>()
+  for readable in @tables {
+    for row in readable.rows {
+      cells.extend(readable.columns.map(column => row.cell(column)))
+    }
+  }
+
+  for paper in @papers {
+    columns = paper.columns + paper.conditions.map(((column, _)) => column)
+    for row in paper.rows { cells.extend(columns.map(column => row.cell(column))) }
+  }
+
+  cells
 }
 
 // Returns the label and the row for each line of a comparison, and for each unchanged row.
-fn Paper.changes(self, today: [Row]) -> List<(Text, Row)> {
+fn Paper.changes(self, today: [Row], compared: [Column]) -> List<(Text, Row)> {
   var changes = List<(Text, Row)>()
   for was in @rows {
     match today.first_where(row => row.key() == was.key()) {
       none => changes.push(("deleted", was))
-      some(now) if not @filter.accepts(now) => changes.push(("excluded", was))
-      some(now) if @choice.line(now) != @choice.line(was) => {
+      some(now) if not @accepts(now) => changes.push(("excluded", was))
+      some(now) if now.line(compared) != was.line(compared) => {
         changes.push(("was", was))
         changes.push(("now", now))
       }
@@ -294,7 +373,7 @@ fn Paper.changes(self, today: [Row]) -> List<(Text, Row)> {
   }
 
   for now in other_rows(today, @rows) {
-    if @filter.accepts(now) { changes.push(("added", now)) }
+    if @accepts(now) { changes.push(("added", now)) }
   }
 
   changes.sorted_by(((_, row)) => (row.who, row.trial))
@@ -302,23 +381,25 @@ fn Paper.changes(self, today: [Row]) -> List<(Text, Row)> {
 
 fn Study.check_comparisons(self) {
   for paper in @papers {
-    var counts = Map<Text, Int>(), lines = ""
-    for (label, row) in paper.changes(@today()) {
+    shown = paper.key + paper.columns.filter(column => column.kind is :score | :note)
+    var counts = Map<Text, Int>(), lines = "change,{names_of(shown)}\n"
+    for (label, row) in paper.changes(@today().rows, shown) {
       counts.increment(if label == "was" { "corrected" } else { label })
-      if label != "unchanged" { lines.add("{label},{paper.choice.keyed_line(row)}") }
+      if label != "unchanged" { lines.add("{label},{row.line(shown)}") }
     }
 
     kinds = ["unchanged", "corrected", "added", "excluded", "deleted"]
     summary = kinds.map(kind => "{counts.get(kind) else 0} {kind}").join(", ")
     ran = run_command("lab compare {paper.name}")
-    expect ran.stdout.cut('\n').1 == lines
+    expect ran.stdout == lines
     expect ran.stderr.starts_with(paper.notice()) and ran.stderr.ends_with(": {summary}\n")
   }
 }
 
 fn Study.new() -> Study {
   _ = output_of("init --key who,trial --fields score,note")
-  Study {}
+  columns = Kind.all.map(kind => Column { id: Int(kind), kind, name: kind.name })
+  Study { tables: [Table { columns, rows: [] }] }
 }
 
 fn Study.run(edit self, steps: [Step]) {
