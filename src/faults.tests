@@ -29,14 +29,17 @@ fn with_study(scene: fn()) {
 
 const reads: List<Text> = ["lab status", "lab query", "lab citations", "lab verify"]
 
-table Command | arguments: Str {
-  commit      | "lab commit third.csv"
-  delete      | "lab delete third.csv"
-  cite        | "lab cite all"
-  merge       | "lab merge"
-  withdraw    | "lab withdraw P1"
-  retract     | "lab retract fast"
-  rerun       | "lab rerun fast"
+table Command   | arguments: Str {
+  commit        | "lab commit third.csv"
+  delete        | "lab delete third.csv"
+  cite          | "lab cite all"
+  merge         | "lab merge"
+  withdraw      | "lab withdraw P1"
+  retract       | "lab retract fast"
+  add_column    | "lab add-column site --default Oslo"
+  rename_column | "lab rename-column rt latency"
+  drop_column   | "lab drop-column note"
+  rerun         | "lab rerun fast"
 }
 
 test "whatever fails, a command happens completely or not at all" with scenarios {
@@ -70,17 +73,19 @@ test "once a withdrawal succeeds, no failed command has left a copy of the rows"
 
 test "whatever fails, a manifest from before a reported change is refused" with scenarios {
   set_time_limit(120s)
-  command = each(Command.commit, Command.delete, Command.merge, Command.withdraw)
+  command = each(Command.all.filter(each => each is not :cite | :retract | :rerun))
   with_study(() => {
     backup = read_file_bytes("lab/manifest") else panic("the test made a store")
     var exit_code = 0
     simulate(() => { exit_code = run_command(command.arguments).exit_code })
 
-    // A second try may find that the first took effect. Then only a deletion is refused.
+    // A second try may find that the first took effect. Then a deletion is refused, and so is a
+    // change of columns.
     if exit_code != 0 {
       has_taken_effect = read_file_bytes("lab/manifest") != backup
-      expect run_command(command.arguments).exit_code
-        == Int(command is :delete and has_taken_effect)
+      expect run_command(command.arguments).exit_code == Int(
+        command is :delete | :add_column | :rename_column | :drop_column and has_taken_effect
+      )
     }
 
     power_loss()

@@ -393,14 +393,16 @@ test "a manifest that's one commit behind stops every command, and loses nothing
   with_trials(() => {
     _ = output_of(cite_fast)
     backup = read_file_bytes("lab/manifest") else panic("the test made a store")
-    _ = output_of(each("commit -", "delete -"), "who,trial,rt\nP1,1,410\n")
+    change = each("commit -", "delete -", "add-column age", "rename-column rt ms", "drop-column rt")
+    _ = output_of(change, "who,trial,rt\nP1,1,410\n")
     today = output_of("query")
     newest = read_file_bytes("lab/manifest") else panic("the test made a store")
 
     write_file("lab/manifest", backup)
     reads = ["query", "status", "citations", "rerun fast", "verify", "compare fast", "space"]
     changes = ["retract nosuch", "commit -", "delete -", "cite more", "merge", "withdraw P1"]
-    for command in reads[..] + changes {
+    alterations = ["add-column site", "rename-column note remark", "drop-column note"]
+    for command in reads[..] + changes + alterations {
       expect lab(command, "who,trial,rt\nP2,1,1\n") == CommandResult {
         exit_code: 3,
         stderr: "extracts: the store's file 000002.segment is newer than its manifest. "
@@ -414,7 +416,7 @@ test "a manifest that's one commit behind stops every command, and loses nothing
 }
 
 // Each of these writes a segment.
-type Change = commit | merge | withdraw
+type Change = commit | merge | withdraw | add_column
 type Changes = List<Change> where it.size <= 4
 type SomeChanges = List<Change> where 1 <= it.size <= 4
 
@@ -423,6 +425,7 @@ fn Change.run(self, newcomer: Str) -> CommandResult {
     :commit => lab("commit -", header + "{newcomer},1,drug,1,\n")
     :merge => lab("merge")
     :withdraw => lab("withdraw {newcomer} --even-if-absent")
+    :add_column => lab("add-column {newcomer} --default 0")
   }
 }
 

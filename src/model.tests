@@ -57,6 +57,8 @@ fn Table.key(self) -> List<Column> { @columns[..2] }
 
 fn Table.has(self, column: Column) -> Bool { @columns.any(each => each.id == column.id) }
 
+fn Table.has_name(self, name: Str) -> Bool { @columns.any(each => each.name == name) }
+
 // Returns the last column of each kind that the table has.
 fn Table.pick(self, kinds: [Kind]) -> List<Column> {
   kinds.filter_map(kind => @columns.last_where(column => column.kind == kind))
@@ -139,6 +141,15 @@ fn Pick.of(self, rows: [Row]) -> List<Row> {
   }
 }
 
+// There are few names, so that they clash, and are used again.
+type Name = who | trial | score | note | extra | flag | site
+
+table Default | value: Str? {
+  absent      | none
+  empty       | ""
+  zero        | "0"
+}
+
 type Step =
   | write(who: Person, Scores)
   | write_everyone(Scores)
@@ -148,6 +159,9 @@ type Step =
   | merge
   | withdraw(who: Person)
   | retract(paper: u8)
+  | add_column(Name, holds_notes: Bool, Default)
+  | rename_column(column: u8, Name)
+  | drop_column(column: u8)
 
 // Every paper and note is checked after every step, so the cost grows as the square of this.
 type Steps = List<Step> where it.size <= 30
@@ -175,14 +189,21 @@ fn Study.commit(edit self, rows: [Row]) {
   @head += 1
 }
 
-// The file has the rows last first, so it's the program that has to sort them.
+// The file has the rows last first, so it's the program that has to sort them. One with a single
+// score leaves out the columns that have a default.
 fn Study.write(edit self, people: [Int], scores: [Small], label: Str) {
   today = @today()
+  given = today.columns.filter(column => scores.size > 1 or column.default is none)
   var written = List<Row>()
   for who in people {
     for at, score in scores {
       var row = Row { who, trial: first_trial + at, cells: Map() }
-      for column in today.columns[2..] {
+      for column in today.columns {
+        if column.default is some(value) { row.cells[column.id] = value }
+      }
+
+      if today.rows.first_where(each => each.key() == row.key()) is some(stored) { row = stored }
+      for column in given[2..] {
         note = "<{who}.{at}.{column.id} of {label}>"
         row.cells[column.id] = if column.kind is :note { note } else { "{score}" }
         if column.kind is :note { @notes.push(note) }
@@ -193,7 +214,7 @@ fn Study.write(edit self, people: [Int], scores: [Small], label: Str) {
   }
 
   is_refused = people.any(who => @withdrawn.has(who))
-  ran = run_command("lab commit -", input: csv_of(today.columns, written.reversed()))
+  ran = run_command("lab commit -", input: csv_of(given, written.reversed()))
   expect ran.exit_code == Int(is_refused)
   if not is_refused { @commit(other_rows(today.rows, written) + written) }
 }
@@ -230,7 +251,61 @@ fn Study.take_step(edit self, step: Step, number: Int) {
     :merge => @merge()
     :withdraw(who) => @withdraw(who)
     :retract(pick) => if not @papers.is_empty() { @retract(Int(pick) % @papers.size) }
+    :add_column(name, holds_notes, default) => @add_column(Column {
+      id: Kind.all.size + number,
+      kind: if holds_notes { :note } else { :score },
+      name: name.name,
+      default: default.value,
+    })
+    :rename_column(pick, name) => @rename_column(Int(pick) % today.columns.size, name.name)
+    :drop_column(pick) => @drop_column(Int(pick) % today.columns.size)
   }
+}
+
+fn expect_refusal(arguments: Str, column_name: Str) {
+  ran = run_command("lab {arguments}")
+  expect (ran.exit_code, ran.stdout) == (1, "")
+  expect ran.stderr.contains("\"{column_name}\"")
+}
+
+fn Study.alter(edit self, arguments: Str, outcome: Str, altered: Table) {
+  @tables.push(altered)
+  @head += 1
+  expect output_of(arguments) == "commit {@head}: {outcome}\n"
+}
+
+fn Study.add_column(edit self, column: Column) {
+  option = if column.default is some(value) { "--default '{value}'" } else { "" }
+  arguments = "add-column {column.name} {option}"
+  var altered = @today()
+  if altered.has_name(column.name) { return expect_refusal(arguments, column.name) }
+
+  altered.columns.push(column)
+  for edit row in altered.rows { row.cells[column.id] = column.default else "" }
+  space = output_of("space")
+  @alter(arguments, "added the column {column.name}", altered)
+  expect output_of("space") == space
+}
+
+fn Study.rename_column(edit self, at: Int, name: Str) {
+  var altered = @today()
+  old_name = replace(edit altered.columns[at].name, name)
+  arguments = "rename-column {old_name} {name}"
+  if @today().has_name(name) { return expect_refusal(arguments, name) }
+
+  space = output_of("space")
+  @alter(arguments, "renamed the column {old_name} to {name}", altered)
+  expect output_of("space") == space
+}
+
+fn Study.drop_column(edit self, at: Int) {
+  var altered = @today()
+  column = altered.columns.remove(at)
+  arguments = "drop-column {column.name}"
+  if at < 2 or altered.columns.size == 2 { return expect_refusal(arguments, column.name) }
+
+  for edit row in altered.rows { _ = row.cells.swap_remove(column.id) }
+  @alter(arguments, "dropped the column {column.name}", altered)
 }
 
 fn Study.cite(edit self, name: Str, filter: Filter, choice: Choice, commits_back: Int) {
@@ -321,14 +396,14 @@ fn figure(label: Str) -> Int {
   line.words().last()?.replace(",", "").to_int() else panic("there's no number in {line}")
 }
 
-fn Study.check(self) {
-  for at, earlier in @tables {
-    commit = @head - (@tables.size - 1 - at)
-    if at == 0 or commit == @head {
-      expect output_of("query --at {commit}") == csv_of(earlier.columns, earlier.rows)
-    }
-  }
+fn Study.check_table(self, at: Int) {
+  commit = @head - (@tables.size - 1 - at)
+  expect output_of("query --at {commit}") == csv_of(@tables[at].columns, @tables[at].rows)
+}
 
+fn Study.check(self) {
+  @check_table(0)
+  @check_table(@tables.size - 1)
   for paper in @papers {
     ran = run_command("lab rerun {paper.name}")
     expect (ran.exit_code, ran.stdout) == (0, csv_of(paper.columns, paper.rows))
@@ -380,10 +455,19 @@ fn Paper.changes(self, today: [Row], compared: [Column]) -> List<(Text, Row)> {
 }
 
 fn Study.check_comparisons(self) {
+  today = @today()
   for paper in @papers {
-    shown = paper.key + paper.columns.filter(column => column.kind is :score | :note)
+    if paper.conditions.first_where(((column, _)) => not today.has(column)) is some((lost, _)) {
+      expect_refusal("compare {paper.name}", lost.name)
+      continue
+    }
+
+    dropped = paper.columns.filter(column => not today.has(column))
+    notices = dropped.map(column => "{column.name} has been dropped, and isn't compared\n").join("")
+    shown =
+      paper.key + paper.columns.filter(each => each.kind is :score | :note and today.has(each))
     var counts = Map<Text, Int>(), lines = "change,{names_of(shown)}\n"
-    for (label, row) in paper.changes(@today().rows, shown) {
+    for (label, row) in paper.changes(today.rows, shown) {
       counts.increment(if label == "was" { "corrected" } else { label })
       if label != "unchanged" { lines.add("{label},{row.line(shown)}") }
     }
@@ -392,7 +476,7 @@ fn Study.check_comparisons(self) {
     summary = kinds.map(kind => "{counts.get(kind) else 0} {kind}").join(", ")
     ran = run_command("lab compare {paper.name}")
     expect ran.stdout == lines
-    expect ran.stderr.starts_with(paper.notice()) and ran.stderr.ends_with(": {summary}\n")
+    expect ran.stderr.starts_with(paper.notice()) and ran.stderr.ends_with(": {summary}\n{notices}")
   }
 }
 
@@ -408,6 +492,7 @@ fn Study.run(edit self, steps: [Step]) {
     @check()
   }
 
+  for at in 0..@tables.size { @check_table(at) }
   @check_counts()
   @check_comparisons()
 }
@@ -424,12 +509,10 @@ test "any study agrees with the model" (steps: Steps, block_size: BlockSize?) wi
   run_study(steps, block_size else segment.default_block_size)
 }
 
-// Generated steps withdraw everyone early, so these studies mostly write, cite and merge.
-test "a long study agrees with the model" with scenarios {
-  set_time_limit(120s)
-  seed = each(0..12)
+// Generated steps withdraw everyone early, so these mostly write, cite and merge.
+fn long_study(seed: Int, alters_columns: Bool) -> List<Step> {
   var rng = random.new(u64(seed))
-  steps = List.filled_by(50, _ => {
+  List.filled_by(50, _ => {
     scores = List<Small>.filled_by(1 + rng.below(3), _ => rng.below(3))
     pick = if rng.below(2) == 0 {
       Pick.one(u8(rng.below(3 * ids.size)))
@@ -437,7 +520,7 @@ test "a long study agrees with the model" with scenarios {
       Pick.every_third(rng.below(3))
     }
 
-    match rng.below(25) {
+    match rng.below(if alters_columns { 35 } else { 25 }) {
       0..=2 => Step.write(rng.below(ids.size), scores)
       3..=4 => Step.write_everyone(scores)
       5..=10 => Step.rescore(pick, rng.below(3))
@@ -445,11 +528,27 @@ test "a long study agrees with the model" with scenarios {
       13..=18 => Step.cite(Filter.all[rng.below(5)], Choice.all[rng.below(4)], rng.below(3))
       19..=21 => Step.merge
       22..=23 => Step.retract(u8(rng.below(8)))
-      else => Step.withdraw(rng.below(ids.size))
+      24 => Step.withdraw(rng.below(ids.size))
+      25..=28 =>
+        Step.add_column(Name.all[rng.below(7)], rng.below(2) == 0, Default.all[rng.below(3)])
+      29..=30 => Step.rename_column(u8(rng.below(60)), Name.all[rng.below(7)])
+      else => Step.drop_column(u8(rng.below(60)))
     }
   })
+}
 
-  run_study(steps, [1, 80, 200, segment.default_block_size][seed % 4])
+const block_sizes: [Size] = [1, 80, 200, segment.default_block_size]
+
+test "a long study agrees with the model" with scenarios {
+  set_time_limit(120s)
+  seed = each(0..12)
+  run_study(long_study(seed, alters_columns: false), block_sizes[seed % 4])
+}
+
+test "a long study whose columns change agrees with the model" with scenarios {
+  set_time_limit(120s)
+  seed = each(0..24)
+  run_study(long_study(seed, alters_columns: true), block_sizes[seed % 4])
 }
 
 test "a study that fills blocks of the real size agrees with the model" with scenarios {
