@@ -178,11 +178,11 @@ pub fn Schema.column_named(self, name: Str, commit: Commit) -> Column {
 }
 
 pub fn Schema.columns_named(self, names: [Text], commit: Commit) -> List<Column> {
-  var columns = List<Column>()
+  var columns = List<Column>(), seen = Set<Text>()
   for name in names {
-    column = @column_named(name, commit)
-    if columns.has(column) { fail ColumnError.repeated(name) }
-    columns.push(column)
+    if seen.has(name) { fail ColumnError.repeated(name) }
+    seen.add(name)
+    columns.push(@column_named(name, commit))
   }
 
   columns
