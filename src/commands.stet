@@ -249,7 +249,7 @@ pub fn merge(folder: Path, block_size: Size) -> Report {
   var opened = store.open_to_change(folder, block_size)
   size_before = opened.manifest.stored_bytes()
   pins = opened.manifest.cited_queries()
-  dropped = opened.manifest.schema.dropped_fields()
+  dropped = opened.manifest.schema.dropped_fields(opened.manifest.head)
   planned = Manifest { ..opened.manifest, horizon: opened.manifest.head }
   opened.rewrite(planned, history => retention.compact(history, pins, dropped))
 

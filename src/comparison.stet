@@ -2,7 +2,7 @@
 import ./citation { Citation }
 import ./extract { Tally }
 import ./history { Commit, History, Query }
-import ./schema { Schema }
+import ./schema { Column, Schema }
 import ./store { Refused, Store }
 
 // `excluded` rows still exist but no longer meet the filter. `added` ones are new or meet it now.
@@ -81,6 +81,14 @@ pub fn compare(store: Store, cited: Citation) -> Comparison {
 
 // Returns the citation's query without the columns that have been dropped.
 fn comparable_part(cited: Citation, schema: Schema, head: Commit) -> Query {
+  // Only a dropped column in the filter stops a comparison, and only dropped ones are left out.
+  claim succeeds == every condition in cited.query.conditions { schema.has(condition.column, head) }
+  claim if succeeds {
+    result == Query { ..cited.query, columns: result.columns } and every column: Column {
+      result.columns.has(column) == (cited.query.columns.has(column) and schema.has(column, head))
+    }
+  }
+
   for condition in cited.query.conditions {
     if schema.has(condition.column, head) { continue }
     name = schema.name_of(condition.column, cited.query.commit)

@@ -97,8 +97,12 @@ spec fn is_read(key: [Text], version: Version, field: Int, pins: [Query]) -> Boo
 }
 
 pub spec fn names_field(query: Query, at: Int) -> Bool {
-  (any column in query.columns { column.field_position() == at })
-    or any condition in query.conditions { condition.column.field_position() == at }
+  (any column in query.columns { is_field(column, at) })
+    or any condition in query.conditions { is_field(condition.column, at) }
+}
+
+spec fn is_field(column: Column, at: Int) -> Bool {
+  column is :field(field) | :added(field, _) and field == at
 }
 
 fn trim(key: [Text], version: Version, pins: [Query], dropped: [Size]) -> Version? {

@@ -44,6 +44,8 @@ pub type KeyNames = List<Name> where it.size > 0
 pub data Field { name: Name, since: Commit = 0, until: Commit? = none, default: Text? = none }
 
 pub fn Field.exists_at(self, commit: Commit) -> Bool {
+  claim result == (@since <= commit and not (@until is some(end) and end <= commit))
+
   @since <= commit and (if @until is some(end) { commit < end } else { true })
 }
 
@@ -152,11 +154,18 @@ pub fn Schema.columns(self, commit: Commit) -> List<Column> {
   @key_columns() + @field_columns(commit)
 }
 
-// Returns the positions of the fields that have been dropped.
-pub fn Schema.dropped_fields(self) -> List<Size> {
+// Returns the positions of the fields that the table has lost by `head`, its latest commit.
+pub fn Schema.dropped_fields(self, head: Commit) -> List<Size> {
+  claim every at, field in @fields { result.has(at) == not field.exists_at(head) }
+
+  // So a merge is never told to discard a column of today's table.
+  claim every column: Column {
+    if @has(column, head) and column is :field(at) | :added(at, _) { not result.has(at) }
+  }
+
   var dropped = List<Size>()
   for at, field in @fields {
-    if field.until is not none { dropped.push(at) }
+    if not field.exists_at(head) { dropped.push(at) }
   }
 
   dropped
@@ -188,8 +197,35 @@ pub fn Schema.columns_named(self, names: [Text], commit: Commit) -> List<Column>
   columns
 }
 
+// Each commit up to `head` has the columns that it had, with the same names and fillers, and a
+// field that had been dropped by then is in no later commit.
+pub spec fn Schema.keeps_past(self, was: Schema, head: Int) -> Bool {
+  keeps_columns = every commit: Commit {
+    every column: Column {
+      if commit <= head {
+        @has(column, commit) == was.has(column, commit)
+          and (not was.has(column, commit)
+            or @name_of(column, commit) == was.name_of(column, commit))
+      }
+    }
+  }
+
+  keeps_columns and @fields.size >= was.fields.size and every at, field in was.fields {
+    if field.until is some(end) and end <= head { @fields[at].until == end }
+  }
+}
+
 // Changes the columns as of `commit`, which has to be later than any that changed them before.
 pub fn Schema.alter(edit self, alteration: Alteration, commit: Commit) {
+  require commit > 0
+  claim @keeps_past(old self, commit - 1)
+
+  // An added column comes after every position that's been used, so it has none of the old cells.
+  claim if succeeds and alteration is :add(name, default) {
+    added = Column.added((old @fields).size, default else "")
+    @has(added, commit) and @name_of(added, commit) == name
+  }
+
   match alteration {
     :add(name, default) => {
       @check_new_name(name, commit)

@@ -14,7 +14,7 @@ pub data Usage {
 
 pub fn measure(store: Store) -> Usage {
   pins = store.manifest.cited_queries()
-  dropped = store.manifest.schema.dropped_fields()
+  dropped = store.manifest.schema.dropped_fields(store.manifest.head)
   var usage = Usage { today: 0, merged: 0, alone: List.filled(pins.size, 0) }
   store.scan(history => usage.add(history, pins, dropped))
   usage

@@ -219,7 +219,8 @@ pub fn Store.publish(edit self, take manifest: Manifest) {
 
 // What every change has to leave standing. A citation goes only by being retracted, and what it
 // returns changes only when somebody withdraws. No retraction or withdrawal is forgotten, and a
-// commit that a merge has thinned out never becomes readable again.
+// commit that a merge has thinned out never becomes readable again. The columns change only by a
+// new commit.
 spec fn keeps_promises(was: Manifest, now: Manifest) -> Bool {
   is_withdrawal = now.withdrawn.size > was.withdrawn.size
   keeps_citations = every cited in was.citations {
@@ -229,7 +230,7 @@ spec fn keeps_promises(was: Manifest, now: Manifest) -> Bool {
   }
 
   keeps_citations
-    and now.schema == was.schema
+    and now.schema.keeps_past(was.schema, was.head)
     and now.head >= was.head
     and now.horizon >= min(was.horizon, was.head)
     and (every name in was.retracted { now.retracted.has(name) })
