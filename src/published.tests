@@ -1,9 +1,10 @@
-// Reruns the citations in a store that the version of January 2027 wrote. If one of these fails,
+// Reruns the citations in stores that the versions of January 2027 wrote. If one of these fails,
 // the change would break papers that are already published, so mend the code and not the fixture.
 import server/scenarios { CommandResult, read_file_bytes, run_command, write_file }
 import ./main
 
 const store_files = embed "../fixtures/2027-01/"
+const altered_store_files = embed "../fixtures/2027-01-altered/"
 const listing: Str = embed "../fixtures/2027-01-citations.txt"
 
 // These rows were worked out by hand, from fixtures/write_store.sh.
@@ -90,5 +91,38 @@ test "an old store's interrupted change needs no repair" with scenarios {
     expect_papers_as_published()
     expect output_of("commit -", "who,trial,rt\nP1,4,999\n")
       == "commit 11: 0 added, 1 corrected, 0 deleted\n"
+  })
+}
+
+test "an old store's citations outlast changes of its columns" with scenarios {
+  with_old_store(() => {
+    earlier = output_of("query --at 10")
+    expect output_of("add-column excluded --default no") == "commit 11: added the column excluded\n"
+    for command in ["rename-column who id", "drop-column rt", "drop-column note", "add-column rt"] {
+      _ = output_of(command)
+      expect_papers_as_published()
+    }
+
+    expect output_of("query --at 10") == earlier
+    _ = output_of("merge")
+    expect_papers_as_published()
+    expect output_of("query --where id=P10") == "id,trial,arm,excluded,rt\nP10,1,late,no,\n"
+  })
+}
+
+// These rows were worked out by hand, from fixtures/write_altered_store.sh.
+test "an old store whose columns have changed gives the same answers" with scenarios {
+  scenarios.run(main.main, autostart: false, () => {
+    for (name, contents) in altered_store_files { write_file("lab/{name}", contents) }
+    expect output_of("query --at 5 --where trial=2") == "who,trial,latency,excluded\nP1,2,655,yes\n"
+
+    _ = output_of("commit -", "id,trial,note\nP4,1,\n")
+    _ = output_of(each("status", "merge"))
+    expect output_of("rerun original") == "who,trial,rt,note\nP1,1,412,calm\nP2,1,480,late\n"
+    expect output_of("rerun included") == "latency,excluded\n412,no\n480,no\n"
+    expect output_of("rerun reused")
+      == "id,trial,latency,excluded,note\nP1,1,412,no,\nP1,2,655,yes,\nP2,1,480,no,\n"
+    expect output_of("query")
+      == "id,trial,excluded,note\nP1,1,no,\nP1,2,yes,\nP2,1,no,\nP3,1,no,new\nP4,1,no,\n"
   })
 }
