@@ -50,3 +50,14 @@ test "$(cat lab/* | grep -ac 'note 1234-')" = 0
 lab rerun first > out
 fast_rows first.csv | grep -v '^P1234,' | cmp - out
 lab verify
+
+# Every row gains a column and loses one, and only the notes that are cited stay on the disk.
+lab cite last --where trial=1
+lab add-column excluded --default no
+lab rename-column rt_ms latency
+lab drop-column note
+lab merge
+test "$(cat lab/* | grep -ao 'note [0-9]*-' | wc -l)" = 1999
+lab query > out
+awk -F , -v OFS=, 'NR == 1 { print $1, $2, "latency", "excluded" }
+  NR > 1 && $1 != "P1234" { print $1, $2, $3, "no" }' today.csv | cmp - out

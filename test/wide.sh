@@ -24,6 +24,10 @@ for paper in $(seq 10); do
   (echo participant,q1; seq -f "P%g,rescored $paper" 40) | lab commit -
 done
 
+lab add-column excluded --default no
+lab rename-column q1 score
+lab drop-column q2
+
 # Every command that reads or writes rows has the same limit.
 lab merge
 lab rerun paper1 > out
