@@ -27,6 +27,11 @@ extracts lab rerun smith2027 | sha256sum  # the checksum that cite printed
 extracts lab compare smith2027
 extracts lab space
 
+extracts lab add-column excluded --default no
+extracts lab rename-column rt_ms latency
+extracts lab drop-column note
+extracts lab rerun smith2027  # still has participant,rt_ms
+
 extracts lab withdraw P2  # smith2027: 1 row removed, 1 left
 extracts lab verify
 ```
@@ -39,6 +44,9 @@ Each is `extracts STORE COMMAND`. A FILE is CSV with a header, or `-` for standa
 | `init --key A,B --fields C,D` | Creates a store. The key identifies a row, and its first column is the participant. |
 | `commit FILE` | Adds and corrects rows. A correction needs only the key and the columns that change. |
 | `delete FILE` | Deletes the rows with those keys. Citations keep them. |
+| `add-column NAME [--default VALUE]` | Adds a field, after the others. Today's rows get VALUE, or else an empty cell. With `--default`, even an empty one, a new row may leave it out. |
+| `rename-column OLD NEW` | Renames any column. It keeps its place, cells and default. |
+| `drop-column NAME` | Takes a field out of today's data, unless it's the only one. The next merge discards its cells, except those that a citation can see. |
 | `query [--where …] [--columns …] [--at COMMIT]` | Prints rows as CSV, from any commit since the last merge. |
 | `cite NAME` | Records a query, with the same options. |
 | `citations`, `status` | List what's recorded of each citation, and of the store. |
@@ -64,8 +72,22 @@ stored. Only the case of A to Z is compared. **Other lookalikes aren't noticed,*
 `P2`, `É` for `é`, or two encodings of `é`.
 
 The exit code is 1 if a request is refused, 2 for a wrong command line, and 3 if the store is damaged
-or can't be read or written. Giving `--key`, `--fields`, `--columns` or `--at` twice is a wrong
-command line, even with the same value.
+or can't be read or written. Giving `--key`, `--fields`, `--columns`, `--at` or `--default` twice is a
+wrong command line, even with the same value.
+
+## When columns change
+Adding, renaming or dropping a column is a numbered commit. `status`, `commit` and `delete` go by
+today's columns. A query or a citation goes by those of its own commit, so `query --at 1` prints what
+it always did. A name that's been freed can be used again, and adding it makes a different column,
+with none of the old cells.
+
+`compare` follows each column through its renamings, and prints the citation's own names. It leaves
+out a chosen column that's been dropped, and ends standard error with a line such as `note has been
+dropped, and isn't compared`. If the citation's filter uses a dropped column, `compare` is refused,
+but `rerun` and `verify` still work.
+
+`space` counts the dropped cells that citations can see as kept for citations. **A dropped column's
+names and default stay in the manifest,** so don't put anything private in them.
 
 ## Two warnings
 - **A store is for one machine.** On a network drive, its lock may not keep out another machine's
@@ -80,12 +102,17 @@ a CRC for each block of each segment. A merge or a withdrawal rewrites all the s
 needs room for a second copy. Each version records when it ended as well as when it began, which is
 why dropping a newer one can't uncover it. src/retention.stet decides what a merge keeps.
 
-Back up the whole folder, and restore it into an empty one.
+A change of columns rewrites no row, and its segment is empty. An added column's value takes no space
+in a row until that row is corrected, and a dropped column leaves at most one byte in each row.
 
-Before a `commit`, `delete`, `merge` or `withdraw` reports success, it leaves a receipt, an empty
-file such as 000002.segment.done. If a manifest from before that change is put back, every command
-that opens the store exits with 3 and removes nothing. Putting the latest one back restores
-everything. An older manifest can go unnoticed in two cases:
+Back up the whole folder, with its empty files, and restore it into an empty one. This version opens
+every older store. But once it has created or changed one, versions from before `add-column` call
+its manifest damaged, and touch nothing.
+
+Before a `commit`, `delete`, `merge`, `withdraw` or change of columns reports success, it leaves a
+receipt, an empty file such as 000002.segment.done. If a manifest from before that change is put
+back, every command that opens the store exits with 3 and removes nothing. Putting the latest one
+back restores everything. An older manifest can go unnoticed in two cases:
 - It lacks only `cite` and `retract` commands. They're then undone, and the next merge discards what
   only a lost citation held.
 - It lacks just one segment, the newest, and that has no receipt, because an earlier version of
@@ -99,23 +126,26 @@ about 25 times the size of its CSV.
 ## What's proved, checked and tested
 ### Proved, of any one row's history
 - **Queries.** A row is picked exactly when a version that was current at the query's commit meets
-  every condition. Its cells are that version's, in the chosen order. Reading a `--where`, and
-  reading and ordering decimal numbers, are only tested.
+  every condition. Its cells are that version's, in the chosen order, with an added column's value
+  if the version is older than that column. Reading a `--where`, and reading and ordering decimal
+  numbers, are only tested.
 - **Commits.** Adding a commit's versions changes no answer at an earlier commit. From that commit
   on, a query of a sound history sees what it wrote and nothing older.
 - **Merges.** What a merge keeps gives each citation the same row and fields, or still no row. The
-  same goes for any query of today's data. No query, cited or not, gains a row. No old version is
-  kept that no citation sees, and no field of one that none of those uses.
+  same goes for any query of today's columns. No query, cited or not, gains a row. No old version is
+  kept that no citation sees, and no field of one that none of those uses. Nor is a dropped cell of
+  the current version, unless a citation sees that version and uses the cell.
 - **Erasing** a participant leaves no query a row of theirs, and changes nobody else's.
 - **Comparisons.** Every row of either answer is classified. It's called unchanged, corrected or
-  added exactly when it is, and in a sound history the same goes for excluded and deleted.
+  added exactly when it is, in the columns that are compared, and in a sound history the same goes
+  for excluded and deleted.
 - **Space.** Each citation is charged the size of what a merge would keep of the row, less the size
   of what it would keep without that citation. That the totals match the files is only tested.
 
 A history is sound if nothing in it is later than the commit at hand, and only its newest version
 can be current. It's only tested that the files yield every row's history, once, sound and in key
-order, that the commands pass the right histories and citations to these rules, and that they print
-the answers rightly. The comparison that puts two keys in order is proved.
+order, that the commands pass the right histories, citations and dropped columns to these rules, and
+that they print the answers rightly. The comparison that puts two keys in order is proved.
 
 ### Proved, of the commands
 - **A withdrawal** counts, for every citation, just those of its rows that are the participant's,
@@ -130,6 +160,14 @@ the answers rightly. The comparison that puts two keys in order is proved.
   withdrawal or retraction is forgotten. The earliest readable commit never moves back. This covers
   each manifest that's passed on to be saved. Writing it and reading it back are only tested, and so
   is refusing a used name, a withdrawn participant's rows, or a commit that's been merged away.
+- **No change** gives an earlier commit other columns, other names, or another value for an added
+  column, and none brings back a dropped column. This too covers each manifest that's passed on to
+  be saved. An added column has a position of its own, after every one that's been used. The order
+  of the columns, that a renaming or a drop takes effect, which are refused, and what a commit
+  writes in the columns that its file leaves out, are only tested.
+- **Dropped columns.** The list of them that's worked out for a merge has just the fields that
+  today's table lacks. The query that's worked out for `compare` lacks just the dropped columns, and
+  is refused exactly when the filter uses one. The notices are only tested.
 
 ### Checked on every run
 Each block that's read has to match its CRC. `rerun` and `compare` succeed only if the citation
@@ -142,9 +180,11 @@ The file format, CSV, which files and ids are refused, which files are cleaned u
 permissions, that erased values leave the files, and that an older manifest or a repeated option is
 refused.
 - Generated studies of up to 27 rows run against a model that copies everything, with blocks as
-  small as one row. One more study fills blocks of the real size, a script checks a million rows
-  against awk, and another runs a table of 10,000 fields.
+  small as one row, and columns that are added, renamed and dropped. One more study fills blocks of
+  the real size, a script checks a million rows against awk, and another runs a table of 10,000
+  fields.
 - Each command that writes is killed, loses power and meets a failing disk at its file operations.
   All but `init` also run beside other commands.
-- fixtures/ has a store that the version of January 2027 wrote. Its citations have to return the same
-  bytes in every later version, before and after a merge. Never write it again to make a test pass.
+- fixtures/ has two stores that versions of January 2027 wrote, one from before columns could change
+  and one whose columns have. Their citations have to return the same bytes in every later version,
+  before and after a merge. Never write them again to make a test pass.
