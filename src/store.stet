@@ -231,6 +231,7 @@ spec fn keeps_promises(was: Manifest, now: Manifest) -> Bool {
 
   keeps_citations
     and now.schema.keeps_past(was.schema, was.head)
+    and (now.schema == was.schema or now.head > was.head)
     and now.head >= was.head
     and now.horizon >= min(was.horizon, was.head)
     and (every name in was.retracted { now.retracted.has(name) })
