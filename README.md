@@ -71,15 +71,15 @@ key order. The count is what withdrawing that id would erase, including deleted 
 stored. Only the case of A to Z is compared. **Other lookalikes aren't noticed,** such as `P02` for
 `P2`, `É` for `é`, or two encodings of `é`.
 
-The exit code is 1 if a request is refused, 2 for a wrong command line, and 3 if the store is damaged
-or can't be read or written. Giving `--key`, `--fields`, `--columns`, `--at` or `--default` twice is a
-wrong command line, even with the same value.
+The exit code is 1 if a request is refused, 2 for a wrong command line, and 3 if the store is
+damaged or can't be read or written. Giving `--key`, `--fields`, `--columns`, `--at` or `--default`
+twice is a wrong command line, even with the same value.
 
 ## When columns change
 Adding, renaming or dropping a column is a numbered commit. `status`, `commit` and `delete` go by
-today's columns. A query or a citation goes by those of its own commit, so `query --at 1` prints what
-it always did. A name that's been freed can be used again, and adding it makes a different column,
-with none of the old cells.
+today's columns. A query or a citation goes by those of its own commit, so `query --at 1` prints
+what it always did. A name that's been freed can be used again, and adding it makes a different
+column, with none of the old cells.
 
 `compare` follows each column through its renamings, and prints the citation's own names. It leaves
 out a chosen column that's been dropped, and ends standard error with a line such as `note has been
@@ -102,8 +102,9 @@ a CRC for each block of each segment. A merge or a withdrawal rewrites all the s
 needs room for a second copy. Each version records when it ended as well as when it began, which is
 why dropping a newer one can't uncover it. src/retention.stet decides what a merge keeps.
 
-A change of columns rewrites no row, and its segment is empty. An added column's value takes no space
-in a row until that row is corrected, and a dropped column leaves at most one byte in each row.
+A change of columns rewrites no row, and its segment is empty. An added column's value takes no
+space in a row until that row is corrected, and a dropped column leaves at most one byte in each
+row.
 
 Back up the whole folder, with its empty files, and restore it into an empty one. This version opens
 every older store. But once it has created or changed one, versions from before `add-column` call
