@@ -1,7 +1,10 @@
 # Notes
 
 ## Open questions about the spec
-None.
+- How should a value with a line break inside it be printed after `where:`? A condition goes on one
+  line, but it also has to read back, and only a bar has an escape. For now the line break is
+  printed as it is, so such a condition takes more than one line, and rule 14 holds of all of them
+  together.
 
 ## Rules that must always hold
 1. A citation returns exactly its original rows and fields, whatever is corrected, deleted or merged
@@ -22,6 +25,9 @@ None.
     answer at an earlier commit that's still readable.
 12. A dropped column's cells never come back into today's data, under any name. After a merge, no
     file holds one that no citation can see.
+13. Given the same column and values, every row meets exactly one of `=` and `!=`.
+14. A condition as it's printed after `where:`, given back to `--where` at that commit, picks the
+    same rows.
 
 ## Other rules that a user would notice
 - A store has one table, and the key's columns can be renamed but never added to or dropped. Every
@@ -44,8 +50,13 @@ None.
   bytes, so `P10` is before `Pé`.
 - A filter takes a cell as it's stored, so " 412" isn't a number, though `+412` and `4.12e2` are.
   An exponent beyond ±2^56 counts as that limit, which is the one case where numbers aren't exact.
-- A filter's value loses the spaces at its ends, so `note=late ` finds "late" and not "late ". Any
-  quotes in it, or an `and`, are part of the value.
+- Each of a filter's values loses the spaces, tabs and line breaks at its ends, so `note=late `
+  finds "late" and not "late ". Any quotes in it, or an `and`, are part of the value.
+- A citation from before lists, whose value has a bar, still means that one value. It's printed with
+  `\|`.
+- A backslash can't be escaped, so `a\\|b` is the one value `a\|b`. A value that ends in a backslash
+  needs a space before the next bar. A bar in a column's name needs no backslash.
+- A condition on a column whose name starts with a dash has to be joined on, as in `--where='-x = 1'`.
 - One bad line refuses a whole file: a repeated key, a new row that lacks a column with no default,
   a row of a withdrawn participant, or a row to delete that isn't there.
 - A header or a padded id that an old store has as a row can still be corrected, deleted or
