@@ -5,6 +5,7 @@ import ./main
 
 const store_files = embed "../fixtures/2027-01/"
 const altered_store_files = embed "../fixtures/2027-01-altered/"
+const bars_store_files = embed "../fixtures/2027-01-bars/"
 const listing: Str = embed "../fixtures/2027-01-citations.txt"
 
 // These rows were worked out by hand, from fixtures/write_store.sh.
@@ -124,5 +125,19 @@ test "an old store whose columns have changed gives the same answers" with scena
       == "id,trial,latency,excluded,note\nP1,1,412,no,\nP1,2,655,yes,\nP2,1,480,no,\n"
     expect output_of("query")
       == "id,trial,excluded,note\nP1,1,no,\nP1,2,yes,\nP2,1,no,\nP3,1,no,new\nP4,1,no,\n"
+  })
+}
+
+// These rows were worked out by hand, from fixtures/write_bars_store.sh.
+test "a bar in an old citation's value is still part of that value" with scenarios {
+  scenarios.run(main.main, autostart: false, () => {
+    for (name, contents) in bars_store_files { write_file("lab/{name}", contents) }
+
+    _ = output_of(each("status", "merge", "withdraw P9 --even-if-absent"))
+    expect output_of("rerun chord") == "who,keys\nP3,f|j\n"
+    expect output_of("rerun others") == "who,keys\nP1,f\nP2,j\nP4,f\\|j\nP5,f | j\n"
+    expect output_of("rerun slashed") == "who,keys\nP4,f\\|j\n"
+    expect output_of("rerun spaced") == "who,keys\nP5,f | j\n"
+    expect output_of("compare chord") == "change,who,keys\nadded,P1,f|j\nexcluded,P3,f|j\n"
   })
 }
