@@ -1,4 +1,5 @@
-// The conditions that choose an extract's rows, such as `rt_ms < 500`.
+// The conditions that choose an extract's rows, such as `rt_ms < 500` or `arm = low | high`.
+import bytes { Bytes }
 import decimal { Unbounded }
 import ./history { Commit }
 import ./schema { Column, Schema, operator_characters }
@@ -12,7 +13,21 @@ pub table Operator | symbol: Str {
   at_least         | ">="
 }
 
-pub data Condition { column: Column, operator: Operator, value: Text }
+pub data Condition { column: Column, operator: Operator, values: List<Text> }
+  where values.size == 1 or (values.size > 1 and operator is :equal | :unequal)
+
+pub Condition is Bytes {
+  version = 2
+
+  fn upgrade(take old: ConditionV1) -> Condition {
+    Condition { column: old.column, operator: old.operator, values: [old.value] }
+  }
+}
+
+// What was saved before there were lists, so any bar is part of its one value.
+data ConditionV1 { column: Column, operator: Operator, value: Text }
+
+pub ConditionV1 is Bytes
 
 pub type FilterError = malformed(Text) | not_a_number(Text)
 
@@ -31,17 +46,33 @@ pub fn Condition.parse(text: Str, schema: Schema, commit: Commit) -> Condition {
   operator = Operator.all.first_where(each => each.symbol == text[start..end])
     else fail FilterError.malformed(text)
 
-  value = text[end..].trim()
-  if operator is not :equal | :unequal and Unbounded.read(value) is none {
+  values = parse_values(text[end..])
+  if operator is not :equal | :unequal and (values.size > 1 or Unbounded.read(values[0]) is none) {
     fail FilterError.not_a_number(text)
   }
 
-  Condition { column: schema.column_named(text[..start].trim(), commit), operator, value }
+  Condition { column: schema.column_named(text[..start].trim(), commit), operator, values }
 }
 
-// Spaces set the value apart, since it may begin with one of an operator's characters.
+// A bar ends a value, unless it comes straight after a backslash.
+fn parse_values(text: Str) -> List<Text> {
+  var spellings = List<Str>(), start = 0
+  for at, byte in text.bytes {
+    if byte == '|' and not text[..at].ends_with(`\`) {
+      spellings.push(text[start..at])
+      start = at + 1
+    }
+  }
+
+  spellings.push(text[start..])
+  spellings.map(spelling => spelling.trim().replace(`\|`, "|"))
+}
+
+// Spaces set each value apart, since it may begin with one of an operator's characters, or end with
+// a backslash.
 pub fn Condition.describe(self, schema: Schema, commit: Commit) -> Text {
-  "{schema.name_of(@column, commit)} {@operator.symbol} {@value}"
+  spellings = @values.map(value => value.replace("|", `\|`))
+  "{schema.name_of(@column, commit)} {@operator.symbol} {spellings.join(" | ")}"
 }
 
 // `=` and `!=` compare text. The others compare exact numbers, and accept no other cell. Saved
@@ -50,12 +81,12 @@ pub fn Condition.accepts(self, cell: Str) -> Bool {
   claim result == is_true_of(self, cell)
 
   match @operator {
-    :equal => cell == @value
-    :unequal => cell != @value
-    :below => compare_numbers(cell, @value) is some(-1)
-    :at_most => compare_numbers(cell, @value) is some(-1 | 0)
-    :above => compare_numbers(cell, @value) is some(1)
-    :at_least => compare_numbers(cell, @value) is some(0 | 1)
+    :equal => @values.has(cell)
+    :unequal => not @values.has(cell)
+    :below => compare_numbers(cell, @values[0]) is some(-1)
+    :at_most => compare_numbers(cell, @values[0]) is some(-1 | 0)
+    :above => compare_numbers(cell, @values[0]) is some(1)
+    :at_least => compare_numbers(cell, @values[0]) is some(0 | 1)
   }
 }
 
@@ -65,9 +96,9 @@ fn compare_numbers(a: Str, b: Str) -> Int? {
 
 // What a condition means. The cell is taken exactly as it's stored, so " 412" isn't a number.
 pub spec fn is_true_of(condition: Condition, cell: Str) -> Bool {
-  match (condition.operator, Unbounded.read(cell), Unbounded.read(condition.value)) {
-    (:equal, _, _) => cell == condition.value
-    (:unequal, _, _) => cell != condition.value
+  match (condition.operator, Unbounded.read(cell), Unbounded.read(condition.values[0])) {
+    (:equal, _, _) => any value in condition.values { cell == value }
+    (:unequal, _, _) => every value in condition.values { cell != value }
     (_, none, _) | (_, _, none) => false
     (:below, some(number), some(limit)) => number.compare(limit) < 0
     (:at_most, some(number), some(limit)) => number.compare(limit) <= 0
@@ -79,7 +110,7 @@ pub spec fn is_true_of(condition: Condition, cell: Str) -> Bool {
 // A paper that splits its sample at a limit counts each number once, and any other cell not at all.
 pub proof fn opposites_split_the_numbers(low: Condition, high: Condition, cell: Str) {
   require (low.operator, high.operator) is (:below, :at_least) | (:at_most, :above)
-  require low.value == high.value, Unbounded.read(low.value) is not none
+  require low.values == high.values, Unbounded.read(low.values[0]) is not none
 
   claim not (low.accepts(cell) and high.accepts(cell))
   claim (low.accepts(cell) or high.accepts(cell)) == (Unbounded.read(cell) is not none)

@@ -46,3 +46,25 @@ test "a mistyped condition is refused" {
   expect accepts("rt<fast", "") fails FilterError.not_a_number(_)
   expect accepts("age<5", "") fails ColumnError.unknown("age")
 }
+
+fn values_in(list: Str) -> List<Text> { Condition.parse("rt={list}", trials(), 0).values }
+
+test "bars separate values, which lose the spaces at their ends" {
+  expect values_in(" b |a|  c d\t| b") == ["b", "a", "c d", "b"]
+  expect values_in("NA|") == ["NA", ""]
+  expect values_in("| |") == ["", "", ""]
+  expect values_in("é|<5") == ["é", "<5"]
+}
+
+test "a backslash escapes a bar, and nothing else" {
+  expect values_in(`f\|j|k|\`) == ["f|j", "k", `\`]
+  expect values_in(`\||\|\|`) == ["|", "||"]
+  expect values_in(`a \| b`) == ["a | b"]
+  expect values_in(`a\\|b`) == [`a\|b`]
+  expect values_in(`a\ |\\ |\n`) == [`a\`, `\\`, `\n`]
+}
+
+test "only = and != take a list" {
+  list = each("5|6", "5|5", "5|", "|5", "|", `5\|6`)
+  expect accepts("rt{each("<", "<=", ">", ">=")}{list}", "5") fails FilterError.not_a_number(_)
+}

@@ -52,7 +52,7 @@ data Columns {
 }
 
 data QueryOptions {
-  conditions: List<Text>,  // such as 'rt_ms<500'. Repeat it for rows that meet them all
+  conditions: List<Text>,  // such as 'rt_ms<500' or 'arm=low|high'. A row has to meet them all
   columns: Text?,          // the columns to print, if not all
   at: Commit?,             // the commit to read, if not the latest
 }

@@ -139,5 +139,9 @@ test "a bar in an old citation's value is still part of that value" with scenari
     expect output_of("rerun slashed") == "who,keys\nP4,f\\|j\n"
     expect output_of("rerun spaced") == "who,keys\nP5,f | j\n"
     expect output_of("compare chord") == "change,who,keys\nadded,P1,f|j\nexcluded,P3,f|j\n"
+
+    records = output_of("citations")
+    printed = records.lines().filter_map(line => line.strip_prefix("  where: "))
+    expect printed == [`keys = f\|j`, `keys != f\|j`, `keys = f\\|j`, `keys = f \| j`]
   })
 }

@@ -18,7 +18,7 @@ fn corrected_row() -> History {
 }
 
 fn drug_scores_at(commit: Commit) -> Query {
-  in_drug_arm = Condition { column: :field(0), operator: :equal, value: "drug" }
+  in_drug_arm = Condition { column: :field(0), operator: :equal, values: ["drug"] }
   Query { conditions: [in_drug_arm], columns: [:field(1)], commit }
 }
 
