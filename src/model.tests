@@ -70,6 +70,9 @@ table Test  | kind: Kind | text: Str {
   at_most_1 | :score     | "<=1"
   not_p1    | :who       | "!=P1"
   not_empty | :note      | "!="
+  scored    | :score     | "=2|1|2"
+  not_blank | :score     | "!=0|"
+  named     | :who       | "= Pé | ab|P1|7|P3"
 }
 
 fn Test.accepts(self, cell: Str) -> Bool {
@@ -79,10 +82,13 @@ fn Test.accepts(self, cell: Str) -> Bool {
     :at_most_1 => cell == "0" or cell == "1"
     :not_p1 => cell != "P1"
     :not_empty => cell != ""
+    :scored => cell == "1" or cell == "2"
+    :not_blank => cell != "0" and cell != ""
+    :named => cell == "7" or cell == "P1" or cell == "ab" or cell == "Pé"
   }
 }
 
-type Filter = open | low | not_low | narrow | noted
+type Filter = open | low | not_low | narrow | noted | listed | both_listed
 
 fn Filter.conditions(self, source: Table) -> List<(Column, Test)> {
   tests: List<Test> = match self {
@@ -91,6 +97,8 @@ fn Filter.conditions(self, source: Table) -> List<(Column, Test)> {
     :not_low => [:not_0]
     :narrow => [:at_most_1, :not_p1]
     :noted => [:not_empty]
+    :listed => [:scored]
+    :both_listed => [:named, :not_blank]
   }
 
   tests.flat_map(each => source.pick([each.kind]).map(column => (column, each)))
@@ -510,7 +518,7 @@ test "any study agrees with the model" (steps: Steps, block_size: BlockSize?) wi
 }
 
 // Generated steps withdraw everyone early, so these mostly write, cite and merge.
-fn long_study(seed: Int, alters_columns: Bool) -> List<Step> {
+fn long_study(seed: Int, alters_columns: Bool, filters: [Filter]) -> List<Step> {
   var rng = random.new(u64(seed))
   List.filled_by(50, _ => {
     scores = List<Small>.filled_by(1 + rng.below(3), _ => rng.below(3))
@@ -525,7 +533,7 @@ fn long_study(seed: Int, alters_columns: Bool) -> List<Step> {
       3..=4 => Step.write_everyone(scores)
       5..=10 => Step.rescore(pick, rng.below(3))
       11..=12 => Step.delete(pick)
-      13..=18 => Step.cite(Filter.all[rng.below(5)], Choice.all[rng.below(4)], rng.below(3))
+      13..=18 => Step.cite(filters[rng.below(filters.size)], Choice.all[rng.below(4)], rng.below(3))
       19..=21 => Step.merge
       22..=23 => Step.retract(u8(rng.below(8)))
       24 => Step.withdraw(rng.below(ids.size))
@@ -538,17 +546,25 @@ fn long_study(seed: Int, alters_columns: Bool) -> List<Step> {
 }
 
 const block_sizes: [Size] = [1, 80, 200, segment.default_block_size]
+const without_lists: [Filter] = [:open, :low, :not_low, :narrow, :noted]
+const with_lists: [Filter] = [:listed, :both_listed]
 
 test "a long study agrees with the model" with scenarios {
   set_time_limit(120s)
   seed = each(0..12)
-  run_study(long_study(seed, alters_columns: false), block_sizes[seed % 4])
+  run_study(long_study(seed, alters_columns: false, filters: without_lists), block_sizes[seed % 4])
 }
 
 test "a long study whose columns change agrees with the model" with scenarios {
   set_time_limit(120s)
   seed = each(0..24)
-  run_study(long_study(seed, alters_columns: true), block_sizes[seed % 4])
+  run_study(long_study(seed, alters_columns: true, filters: without_lists), block_sizes[seed % 4])
+}
+
+test "a long study that cites lists agrees with the model" with scenarios {
+  set_time_limit(120s)
+  seed = each(0..12)
+  run_study(long_study(seed, alters_columns: seed >= 4, filters: with_lists), block_sizes[seed % 4])
 }
 
 test "a study that fills blocks of the real size agrees with the model" with scenarios {
