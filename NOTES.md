@@ -57,6 +57,8 @@
 - A backslash can't be escaped, so `a\\|b` is the one value `a\|b`. A value that ends in a backslash
   needs a space before the next bar. A bar in a column's name needs no backslash.
 - A condition on a column whose name starts with a dash has to be joined on, as in `--where='-x = 1'`.
+- A condition that's valid UTF-8 is taken as typed. So it spells a column as `status` prints it,
+  which differs from what `init` was given only for bad UTF-8, or U+10FE80 to U+10FEFF.
 - One bad line refuses a whole file: a repeated key, a new row that lacks a column with no default,
   a row of a withdrawn participant, or a row to delete that isn't there.
 - A header or a padded id that an old store has as a row can still be corrected, deleted or

@@ -68,3 +68,26 @@ test "only = and != take a list" {
   list = each("5|6", "5|5", "5|", "|5", "|", `5\|6`)
   expect accepts("rt{each("<", "<=", ">", ">=")}{list}", "5") fails FilterError.not_a_number(_)
 }
+
+fn expect_to_read_back(condition: Condition) {
+  expect Condition.parse(condition.describe(trials(), 0), trials(), 0) == condition
+}
+
+test "a printed condition reads back, whatever its values" (first: Text, others: List<Text>) {
+  values = ([first] + others).map(value => Text(value.trim()))
+  expect_to_read_back(Condition { column: :field(0), operator: each(:equal, :unequal), values })
+}
+
+// Returns every text of up to `size` characters, from a letter and those that mean something.
+fn awkward_texts(size: Int) -> List<Text> {
+  if size == 0 { return [""] }
+  [""]
+    + awkward_texts(size - 1).flat_map(start => ["|", `\`, " ", "=", "é"].map(end => start + end))
+}
+
+test "every short list reads back, and so does the same text as an old citation's one value" {
+  for text in awkward_texts(6) {
+    expect_to_read_back(Condition.parse("rt = {text}", trials(), 0))
+    expect_to_read_back(Condition { column: :key(0), operator: :unequal, values: [text.trim()] })
+  }
+}

@@ -1,4 +1,5 @@
 // Gives conditions several values, by running the real main on a simulated machine.
+import shlex
 import server/scenarios { CommandResult, count_files_containing, run_command }
 import ./main
 
@@ -89,5 +90,32 @@ test "a list on an added column outlasts its drop, a merge and a withdrawal" wit
     expect count_files_containing("east") == 0
     expect output_of("withdraw P3") == "P3 has withdrawn: 2 rows erased\ns: 1 row removed, 3 left\n"
     expect output_of("rerun s") == "participant,trial\nP1,2\nP2,1\nP10,1\n"
+  })
+}
+
+test "a printed condition picks the same rows at its commit" with scenarios {
+  condition = each(
+    "arm=high|low",
+    "rt_ms!=NA|",
+    "rt_ms=|412",
+    "rt_ms>=480",
+    `keys=\ |f\|j`,
+    `left|right=f\|j|k`,
+    "-x=1|2",
+    "keys=f|two\nlines",
+  )
+
+  with_trials(() => {
+    _ = output_of("add-column 'left|right' --default 'f|j'")
+    _ = output_of("add-column --default 1 -- -x")
+    _ = output_of("commit -", "participant,trial,keys\nP2,1,\"two\nlines\"\n")
+    _ = output_of(shlex.join(["cite", "s", "--where={condition}"]))
+    _ = output_of("rename-column keys pressed")
+
+    record = output_of("citations")
+    (_, some(rest)) = record.cut_text("  where: ") else panic("the citation has a condition")
+    (printed, _) = rest.cut_text("\n  columns: ")
+    rows = output_of(shlex.join(["query", "--at=4", "--where={printed}"]))
+    expect rows == output_of("rerun s") and rows.lines().size > 1
   })
 }

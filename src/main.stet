@@ -66,7 +66,10 @@ data WithdrawOptions {
 }
 
 fn QueryOptions.selection(self) -> Selection {
-  Selection { conditions: @conditions, columns: @columns, commit: @at }
+  // Valid UTF-8 is taken as it was typed, without an argument's escapes, so that a condition that's
+  // printed reads back as itself.
+  conditions = @conditions.map(text => system.raw_name_bytes(text).into_text() else text)
+  Selection { conditions, columns: @columns, commit: @at }
 }
 
 Options is cli.Cli { store as "STORE", command as "COMMAND" }

@@ -60,6 +60,19 @@ expect_exit 0 add-column site --default "$rare"
 expect_exit 0 query --columns site
 printf 'site\n%s\n' "$rare" | diff - out
 
+# So does a condition, or the one that's printed would change each time that it's given back.
+expect_exit 0 cite rare --where "site=north|$rare"
+expect_text out "where: site = north | $rare"
+expect_exit 0 query --where "site = north | $rare" --columns site
+printf 'site\n%s\n' "$rare" | diff - out
+
+# A name that isn't UTF-8 is stored and printed with such characters.
+latin=$(printf 'caf\351')
+expect_exit 0 rename-column site "$latin"
+expect_exit 0 cite latin --where "$latin!=north|south"
+expect_exit 0 query --where "$(sed -n 's/^  where: //p' out)" --columns participant
+printf 'participant\nP2\n' | diff - out
+
 # Writers that start together all get their commits in, and a scan needs few open files.
 for trial in $(seq 2 101); do
   printf 'participant,trial,condition,rt_ms,note\nP2,%s,placebo,300,\n' "$trial" |
