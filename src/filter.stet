@@ -3,6 +3,7 @@ import bytes { Bytes }
 import decimal { Unbounded }
 import ./history { Commit }
 import ./schema { Column, Schema, operator_characters }
+import ./values { Values }
 
 pub table Operator | symbol: Str {
   equal            | "="
@@ -13,14 +14,14 @@ pub table Operator | symbol: Str {
   at_least         | ">="
 }
 
-pub data Condition { column: Column, operator: Operator, values: List<Text> }
-  where values.size == 1 or (values.size > 1 and operator is :equal | :unequal)
+pub data Condition { column: Column, operator: Operator, values: Values }
+  where values.listed.size == 1 or (values.listed.size > 1 and operator is :equal | :unequal)
 
 pub Condition is Bytes {
   version = 2
 
   fn upgrade(take old: ConditionV1) -> Condition {
-    Condition { column: old.column, operator: old.operator, values: [old.value] }
+    Condition { column: old.column, operator: old.operator, values: Values([old.value]) }
   }
 }
 
@@ -46,12 +47,13 @@ pub fn Condition.parse(text: Str, schema: Schema, commit: Commit) -> Condition {
   operator = Operator.all.first_where(each => each.symbol == text[start..end])
     else fail FilterError.malformed(text)
 
-  values = parse_values(text[end..])
-  if operator is not :equal | :unequal and (values.size > 1 or Unbounded.read(values[0]) is none) {
+  listed = parse_values(text[end..])
+  if operator is not :equal | :unequal and (listed.size > 1 or Unbounded.read(listed[0]) is none) {
     fail FilterError.not_a_number(text)
   }
 
-  Condition { column: schema.column_named(text[..start].trim(), commit), operator, values }
+  column = schema.column_named(text[..start].trim(), commit)
+  Condition { column, operator, values: Values(listed) }
 }
 
 // A bar ends a value, unless it comes straight after a backslash.
@@ -71,7 +73,7 @@ fn parse_values(text: Str) -> List<Text> {
 // Spaces set each value apart, since it may begin with one of an operator's characters, or end with
 // a backslash.
 pub fn Condition.describe(self, schema: Schema, commit: Commit) -> Text {
-  spellings = @values.map(value => value.replace("|", `\|`))
+  spellings = @values.listed.map(value => value.replace("|", `\|`))
   "{schema.name_of(@column, commit)} {@operator.symbol} {spellings.join(" | ")}"
 }
 
@@ -83,10 +85,10 @@ pub fn Condition.accepts(self, cell: Str) -> Bool {
   match @operator {
     :equal => @values.has(cell)
     :unequal => not @values.has(cell)
-    :below => compare_numbers(cell, @values[0]) is some(-1)
-    :at_most => compare_numbers(cell, @values[0]) is some(-1 | 0)
-    :above => compare_numbers(cell, @values[0]) is some(1)
-    :at_least => compare_numbers(cell, @values[0]) is some(0 | 1)
+    :below => compare_numbers(cell, @values.listed[0]) is some(-1)
+    :at_most => compare_numbers(cell, @values.listed[0]) is some(-1 | 0)
+    :above => compare_numbers(cell, @values.listed[0]) is some(1)
+    :at_least => compare_numbers(cell, @values.listed[0]) is some(0 | 1)
   }
 }
 
@@ -96,9 +98,9 @@ fn compare_numbers(a: Str, b: Str) -> Int? {
 
 // What a condition means. The cell is taken exactly as it's stored, so " 412" isn't a number.
 pub spec fn is_true_of(condition: Condition, cell: Str) -> Bool {
-  match (condition.operator, Unbounded.read(cell), Unbounded.read(condition.values[0])) {
-    (:equal, _, _) => any value in condition.values { cell == value }
-    (:unequal, _, _) => every value in condition.values { cell != value }
+  match (condition.operator, Unbounded.read(cell), Unbounded.read(condition.values.listed[0])) {
+    (:equal, _, _) => any value in condition.values.listed { cell == value }
+    (:unequal, _, _) => every value in condition.values.listed { cell != value }
     (_, none, _) | (_, _, none) => false
     (:below, some(number), some(limit)) => number.compare(limit) < 0
     (:at_most, some(number), some(limit)) => number.compare(limit) <= 0
@@ -110,7 +112,7 @@ pub spec fn is_true_of(condition: Condition, cell: Str) -> Bool {
 // A paper that splits its sample at a limit counts each number once, and any other cell not at all.
 pub proof fn opposites_split_the_numbers(low: Condition, high: Condition, cell: Str) {
   require (low.operator, high.operator) is (:below, :at_least) | (:at_most, :above)
-  require low.values == high.values, Unbounded.read(low.values[0]) is not none
+  require low.values.listed == high.values.listed, Unbounded.read(low.values.listed[0]) is not none
 
   claim not (low.accepts(cell) and high.accepts(cell))
   claim (low.accepts(cell) or high.accepts(cell)) == (Unbounded.read(cell) is not none)

@@ -47,7 +47,9 @@ test "a mistyped condition is refused" {
   expect accepts("age<5", "") fails ColumnError.unknown("age")
 }
 
-fn values_in(list: Str) -> List<Text> { Condition.parse("rt={list}", trials(), 0).values }
+fn values_in(list: Str) -> List<Text> {
+  Condition.parse("rt={list}", trials(), 0).values.listed.value
+}
 
 test "bars separate values, which lose the spaces at their ends" {
   expect values_in(" b |a|  c d\t| b") == ["b", "a", "c d", "b"]
@@ -74,7 +76,7 @@ fn expect_to_read_back(condition: Condition) {
 }
 
 test "a printed condition reads back, whatever its values" (first: Text, others: List<Text>) {
-  values = ([first] + others).map(value => Text(value.trim()))
+  values = Values(([first] + others).map(value => Text(value.trim())))
   expect_to_read_back(Condition { column: :field(0), operator: each(:equal, :unequal), values })
 }
 
@@ -88,6 +90,10 @@ fn awkward_texts(size: Int) -> List<Text> {
 test "every short list reads back, and so does the same text as an old citation's one value" {
   for text in awkward_texts(6) {
     expect_to_read_back(Condition.parse("rt = {text}", trials(), 0))
-    expect_to_read_back(Condition { column: :key(0), operator: :unequal, values: [text.trim()] })
+    expect_to_read_back(Condition {
+      column: :key(0),
+      operator: :unequal,
+      values: Values([text.trim()]),
+    })
   }
 }

@@ -1,3 +1,5 @@
+import ./values { Values }
+
 fn written(commit: Commit, score: Str) -> List<Version> {
   [Version { since: commit, until: none, fields: [score] }]
 }
@@ -21,7 +23,7 @@ test "each commit sees the version that was current then" {
 test "a filter doesn't fall back on an older version that meets it" {
   var history = History { key: ["P1"], versions: written(1, "a") }
   history.supersede(2, written(2, "b"))
-  is_a = Condition { column: :field(0), operator: :equal, values: ["a"] }
+  is_a = Condition { column: :field(0), operator: :equal, values: Values(["a"]) }
   expect history.row(scores_at(1, [is_a])) == ["P1", "a"]
   expect history.row(scores_at(2, [is_a])) is none
 }

@@ -1,4 +1,5 @@
 import ./filter { Condition }
+import ./values { Values }
 import ./history { Commit }
 
 fn version(since: Commit, until: Commit?, fields: List<Text?>) -> Version {
@@ -18,7 +19,7 @@ fn corrected_row() -> History {
 }
 
 fn drug_scores_at(commit: Commit) -> Query {
-  in_drug_arm = Condition { column: :field(0), operator: :equal, values: ["drug"] }
+  in_drug_arm = Condition { column: :field(0), operator: :equal, values: Values(["drug"]) }
   Query { conditions: [in_drug_arm], columns: [:field(1)], commit }
 }
 

@@ -55,7 +55,7 @@ type Recount {
 
 fn Recount.add(edit self, history: History) {
   claim @participant == old @participant and @scanned == old @scanned + [history]
-  claim @whole.map(tally => tally.query) == (old @whole).map(tally => tally.query)
+  claim identical(@whole.map(tally => tally.query), (old @whole).map(tally => tally.query))
 
   add_to_each(edit @whole, history)
   id = history.key[0]
@@ -71,7 +71,7 @@ fn Recount.add(edit self, history: History) {
 
 fn recount(store: Store, participant: Str, queries: [Query]) -> Recount {
   claim if succeeds {
-    result.participant == participant and result.whole.map(tally => tally.query) == queries
+    result.participant == participant and identical(result.whole.map(tally => tally.query), queries)
   }
 
   tallies = queries.map(query => Tally.new(store.manifest.schema, query))
