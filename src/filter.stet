@@ -5,6 +5,8 @@ import ./history { Commit }
 import ./schema { Column, Schema, operator_characters }
 import ./values { Values }
 
+part filter_proof
+
 pub table Operator | symbol: Str {
   equal            | "="
   unequal          | "!="
@@ -58,23 +60,40 @@ pub fn Condition.parse(text: Str, schema: Schema, commit: Commit) -> Condition {
 
 // A bar ends a value, unless it comes straight after a backslash.
 fn parse_values(text: Str) -> List<Text> {
-  var spellings = List<Str>(), start = 0
-  for at, byte in text.bytes {
-    if byte == '|' and not text[..at].ends_with(`\`) {
-      spellings.push(text[start..at])
-      start = at + 1
+  claim bytes_of(result) == values_after([], text.bytes)
+  claim result.size > 0 and every value in result { value == value.trim() }
+
+  var listed = List<Text>(), start = "", rest = text
+  while rest.find('|') is some(bar) {
+    invariant bytes_of(listed) + values_after(start.bytes, rest.bytes)
+      == values_after([], text.bytes)
+
+    if bar > 0 and rest[bar - 1] == '\\' {
+      start += rest[..bar - 1] + "|"
+    } else {
+      value = start + rest[..bar]
+      listed.push(value.trim())
+      start = ""
     }
+
+    rest = rest[bar + 1..]
   }
 
-  spellings.push(text[start..])
-  spellings.map(spelling => spelling.trim().replace(`\|`, "|"))
+  last = start + rest
+  listed.push(last.trim())
+  listed
 }
 
-// Spaces set each value apart, since it may begin with one of an operator's characters, or end with
-// a backslash.
+// The spaces keep a backslash at the end of a value from escaping the next bar.
+fn describe_values(listed: [Text]) -> Text {
+  claim result.bytes == bytes_of(listed).map(value => escaped(value)).join(" | ".bytes)
+
+  listed.map(value => value.replace("|", `\|`)).join(" | ")
+}
+
+// Spaces set the values apart, since they may begin with one of an operator's characters.
 pub fn Condition.describe(self, schema: Schema, commit: Commit) -> Text {
-  spellings = @values.listed.map(value => value.replace("|", `\|`))
-  "{schema.name_of(@column, commit)} {@operator.symbol} {spellings.join(" | ")}"
+  "{schema.name_of(@column, commit)} {@operator.symbol} {describe_values(@values.listed)}"
 }
 
 // `=` and `!=` compare text. The others compare exact numbers, and accept no other cell. Saved
@@ -116,4 +135,14 @@ pub proof fn opposites_split_the_numbers(low: Condition, high: Condition, cell: 
 
   claim not (low.accepts(cell) and high.accepts(cell))
   claim (low.accepts(cell) or high.accepts(cell)) == (Unbounded.read(cell) is not none)
+}
+
+// A paper that splits its sample by some values counts every row once.
+pub proof fn opposites_split_the_cells(inside: Condition, outside: Condition, cell: Str) {
+  require inside.operator is :equal, outside.operator is :unequal
+  require every value: Text {
+    inside.values.listed.has(value) == outside.values.listed.has(value)
+  }
+
+  claim inside.accepts(cell) != outside.accepts(cell)
 }
