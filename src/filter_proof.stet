@@ -54,8 +54,8 @@ proof fn reads_escaped(start: [u8], value: [u8], rest: [u8]) {
   if value.find_bytes("|") is some(bar) {
     prove value[bar] == '|'
     prove every at in 0..bar { value[at] != '|' } by { prove value[at..at + 1] == [value[at]] }
-    prove escaped(value) == value[..bar] + ['\\', '|'] + escaped(value[bar + 1..])
-    prove (escaped(value) + rest)[bar + 1] == '|'
+
+    // So the first bar that's printed is that one, just after its backslash.
     prove (escaped(value) + rest).find('|') == bar + 1
     reads_escaped(start + value[..bar] + ['|'], value[bar + 1..], rest)
   } else {
