@@ -6,6 +6,7 @@ import ./main
 const store_files = embed "../fixtures/2027-01/"
 const altered_store_files = embed "../fixtures/2027-01-altered/"
 const bars_store_files = embed "../fixtures/2027-01-bars/"
+const lists_store_files = embed "../fixtures/2027-01-lists/"
 const listing: Str = embed "../fixtures/2027-01-citations.txt"
 
 // These rows were worked out by hand, from fixtures/write_store.sh.
@@ -128,6 +129,11 @@ test "an old store whose columns have changed gives the same answers" with scena
   })
 }
 
+fn printed_conditions() -> List<Text> {
+  records = output_of("citations")
+  records.lines().filter_map(line => Text(try line.strip_prefix("  where: ")))
+}
+
 // These rows were worked out by hand, from fixtures/write_bars_store.sh.
 test "a bar in an old citation's value is still part of that value" with scenarios {
   scenarios.run(main.main, autostart: false, () => {
@@ -139,9 +145,18 @@ test "a bar in an old citation's value is still part of that value" with scenari
     expect output_of("rerun slashed") == "who,keys\nP4,f\\|j\n"
     expect output_of("rerun spaced") == "who,keys\nP5,f | j\n"
     expect output_of("compare chord") == "change,who,keys\nadded,P1,f|j\nexcluded,P3,f|j\n"
+    expect printed_conditions() == [`keys = f\|j`, `keys != f\|j`, `keys = f\\|j`, `keys = f \| j`]
+  })
+}
 
-    records = output_of("citations")
-    printed = records.lines().filter_map(line => line.strip_prefix("  where: "))
-    expect printed == [`keys = f\|j`, `keys != f\|j`, `keys = f\\|j`, `keys = f \| j`]
+// These rows were worked out by hand, from fixtures/write_lists_store.sh.
+test "an old citation's lists keep their values" with scenarios {
+  scenarios.run(main.main, autostart: false, () => {
+    for (name, contents) in lists_store_files { write_file("lab/{name}", contents) }
+
+    _ = output_of(each("status", "merge"))
+    expect output_of("rerun some") == "who,keys\nP2,j\nP3,f|j\n"
+    expect output_of("rerun rest") == "who,keys\nP1,f\n"
+    expect printed_conditions() == [`keys = j | f\|j | j`, "keys != j | ", "who != P3"]
   })
 }
