@@ -61,6 +61,17 @@ Each is `extracts STORE COMMAND`. A FILE is CSV with a header, or `-` for standa
 A row has to meet every `--where`. `=` and `!=` compare text. `<`, `<=`, `>` and `>=` compare exact
 numbers, and a cell such as `NA` meets none of them.
 
+`=` and `!=` also take a list, with bars between its values. A cell meets `=` if it's any of them,
+and `!=` if it's none. **Quote the condition,** or the shell will take a bar for a pipe.
+```sh
+extracts lab cite jones2027 --where 'condition=drug|placebo' --where 'latency!=NA|'
+```
+Each value loses the spaces at its ends, and may be repeated or empty, so `!=NA|` leaves out empty
+cells too. `\|` is a bar inside a value, and any other backslash is just a backslash. A condition is
+printed as in `where: condition = drug | placebo`, and what follows `where:` can be given back to
+`--where`. A citation from before lists keeps its rows even if its value has a bar, but a script
+that asks for such a value now needs `\|`.
+
 A commit is refused if a new row's participant is exactly the name of that column, as the second
 header in `cat a.csv b.csv` is. Commit such files one at a time. A header that has another column's
 name in the participant's place isn't noticed.
@@ -107,8 +118,8 @@ space in a row until that row is corrected, and a dropped column leaves at most 
 row.
 
 Back up the whole folder, with its empty files, and restore it into an empty one. This version opens
-every older store. But once it has created or changed one, versions from before `add-column` call
-its manifest damaged, and touch nothing.
+every older store. But once it has created or changed one, versions from before lists call its
+manifest damaged, and touch nothing.
 
 Before a `commit`, `delete`, `merge`, `withdraw` or change of columns reports success, it leaves a
 receipt, an empty file such as 000002.segment.done. If a manifest from before that change is put
@@ -128,8 +139,11 @@ about 25 times the size of its CSV.
 ### Proved, of any one row's history
 - **Queries.** A row is picked exactly when a version that was current at the query's commit meets
   every condition. Its cells are that version's, in the chosen order, with an added column's value
-  if the version is older than that column. Reading a `--where`, and reading and ordering decimal
-  numbers, are only tested.
+  if the version is older than that column. Reading and ordering decimal numbers are only tested.
+- **Lists.** A cell meets `=` exactly when it's one of the values, and `!=` exactly when it's none,
+  so it meets just one of the two. A condition's values, as they're printed, read back as the same
+  values in the same order. The rest of reading and printing a `--where`, such as its column and its
+  operator, is only tested, and so is opening a citation from before lists.
 - **Commits.** Adding a commit's versions changes no answer at an earlier commit. From that commit
   on, a query of a sound history sees what it wrote and nothing older.
 - **Merges.** What a merge keeps gives each citation the same row and fields, or still no row. The
@@ -181,11 +195,12 @@ The file format, CSV, which files and ids are refused, which files are cleaned u
 permissions, that erased values leave the files, and that an older manifest or a repeated option is
 refused.
 - Generated studies of up to 27 rows run against a model that copies everything, with blocks as
-  small as one row, and columns that are added, renamed and dropped. One more study fills blocks of
-  the real size, a script checks a million rows against awk, and another runs a table of 10,000
-  fields.
+  small as one row, lists, and columns that are added, renamed and dropped. One more study fills
+  blocks of the real size. Scripts check a million rows against awk, run a table of 10,000 fields,
+  and cite a list of 18,000 ids.
 - Each command that writes is killed, loses power and meets a failing disk at its file operations.
   All but `init` also run beside other commands.
-- fixtures/ has two stores that versions of January 2027 wrote, one from before columns could change
-  and one whose columns have. Their citations have to return the same bytes in every later version,
-  before and after a merge. Never write them again to make a test pass.
+- fixtures/ has four stores that versions of January 2027 wrote: one from before columns could
+  change, one whose columns have, one from before lists with bars in its values, and one with lists.
+  Their citations have to return the same bytes in every later version, before and after a merge.
+  Never write them again to make a test pass.
