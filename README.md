@@ -118,8 +118,9 @@ space in a row until that row is corrected, and a dropped column leaves at most 
 row.
 
 Back up the whole folder, with its empty files, and restore it into an empty one. This version opens
-every older store. But once it has created or changed one, versions from before lists call its
-manifest damaged, and touch nothing.
+every older store. But once it has created or changed one, versions from before `add-column` call
+its manifest damaged, and touch nothing. So do those from before lists, if any citation has a
+`--where`.
 
 Before a `commit`, `delete`, `merge`, `withdraw` or change of columns reports success, it leaves a
 receipt, an empty file such as 000002.segment.done. If a manifest from before that change is put
