@@ -137,53 +137,57 @@ two. Scans stream from the disk. What's printed is held in memory, and so is a c
 about 25 times the size of its CSV.
 
 ## What's proved, checked and tested
-### Proved, of any one row's history
-- **Queries.** A row is picked exactly when a version that was current at the query's commit meets
-  every condition. Its cells are that version's, in the chosen order, with an added column's value
-  if the version is older than that column. Reading and ordering decimal numbers are only tested.
+The proofs cover the rules, and not the code that feeds them or uses their answers. For every rule
+below, it's only tested that:
+- a command reads its arguments and CSV rightly, and gives the rule the right rows, citations and
+  columns
+- the files give back what was saved: the manifest, and each row once, in key order, with its
+  versions in order, none later than the latest commit, and only the newest still current
+- the answer is printed rightly
+
+### Proved, of each row
+- **Queries.** A row is picked exactly when the version that was current at the query's commit meets
+  every condition. Its cells are that version's, in the chosen order. In a column that was added
+  since that version, it has the default, or else an empty cell. Which of two keys comes first is
+  proved too. Reading and ordering decimal numbers are only tested.
 - **Lists.** A cell meets `=` exactly when it's one of the values, and `!=` exactly when it's none,
   so it meets just one of the two. A condition's values, as they're printed, read back as the same
-  values in the same order. The rest of reading and printing a `--where`, such as its column and its
-  operator, is only tested, and so is opening a citation from before lists.
-- **Commits.** Adding a commit's versions changes no answer at an earlier commit. From that commit
-  on, a query of a sound history sees what it wrote and nothing older.
+  values in the same order. Reading and printing its column and operator are only tested, and so is
+  opening a citation from before lists.
+- **Commits.** Correcting or deleting a row changes no answer at an earlier commit. From that commit
+  on, a query sees what it wrote and nothing older. That `commit` and `delete` write the right rows,
+  cells and commit number is only tested.
 - **Merges.** What a merge keeps gives each citation the same row and fields, or still no row. The
-  same goes for any query of today's columns. No query, cited or not, gains a row. No old version is
-  kept that no citation sees, and no field of one that none of those uses. Nor is a dropped cell of
-  the current version, unless a citation sees that version and uses the cell.
+  same goes for any query at the latest commit. No query, cited or not, gains a row. An old version
+  is kept only if a citation returns it. An old or dropped cell is kept only if a citation that
+  returns its version chose that column or filters by it.
 - **Erasing** a participant leaves no query a row of theirs, and changes nobody else's.
-- **Comparisons.** Every row of either answer is classified. It's called unchanged, corrected or
-  added exactly when it is, in the columns that are compared, and in a sound history the same goes
-  for excluded and deleted.
+- **Comparisons.** Each row in the citation or in today's answer is called unchanged, corrected,
+  added, excluded or deleted exactly when it is, going by the columns that are compared.
 - **Space.** Each citation is charged the size of what a merge would keep of the row, less the size
-  of what it would keep without that citation. That the totals match the files is only tested.
-
-A history is sound if nothing in it is later than the commit at hand, and only its newest version
-can be current. It's only tested that the files yield every row's history, once, sound and in key
-order, that the commands pass the right histories, citations and dropped columns to these rules, and
-that they print the answers rightly. The comparison that puts two keys in order is proved.
+  of what it would keep without that citation. That those sizes are the bytes in the files is only
+  tested.
 
 ### Proved, of the commands
-- **A withdrawal** counts, for every citation, just those of its rows that are the participant's,
-  among the histories that it reads. It adds that to the count that the citation keeps. Among them
-  it also finds exactly the other ids that differ only in the case of A to Z, each with its number
-  of rows. Printing those, their order, and that a repeated withdrawal looks too, are only tested.
-- **The wording** of a withdrawal's report has a line with the name and the count for each citation
-  that lost rows, and `rerun`'s notice gives the citation's total. That those reach the screen, and
-  that `verify`, `compare`, `citations` and `space` give the total too, is only tested.
-- **No change** alters a citation's name, query or published checksum, or drops one without
-  retracting it. The checksum that it's held to changes only when somebody withdraws, and no
-  withdrawal or retraction is forgotten. The earliest readable commit never moves back. This covers
-  each manifest that's passed on to be saved. Writing it and reading it back are only tested, and so
-  is refusing a used name, a withdrawn participant's rows, or a commit that's been merged away.
-- **No change** gives an earlier commit other columns, other names, or another value for an added
-  column, and none brings back a dropped column. This too covers each manifest that's passed on to
-  be saved. An added column has a position of its own, after every one that's been used. The order
-  of the columns, that a renaming or a drop takes effect, which are refused, and what a commit
-  writes in the columns that its file leaves out, are only tested.
-- **Dropped columns.** The list of them that's worked out for a merge has just the fields that
-  today's table lacks. The query that's worked out for `compare` lacks just the dropped columns, and
-  is refused exactly when the filter uses one. The notices are only tested.
+- **Withdrawals.** For every citation, a withdrawal counts just the rows that are the participant's,
+  and adds that to the citation's total of removed rows. It finds exactly the other ids that differ
+  only in the case of A to Z, each with its number of rows. Their order, and that a repeated
+  withdrawal looks for them too, are only tested.
+- **Notices.** A withdrawal's report has a line with the name and the count for each citation that
+  lost rows, and `rerun`'s notice gives the citation's total. That `verify`, `compare`, `citations`
+  and `space` give the total too is only tested.
+- **Citations last.** No command alters a citation's name, query or published checksum, or drops one
+  without retracting it. The checksum that a rerun has to match changes only when somebody
+  withdraws. No withdrawal or retraction is forgotten, and the earliest readable commit never moves
+  back. Refusing a used name, a withdrawn participant's rows, or a commit that's been merged away is
+  only tested.
+- **Earlier columns last.** No command changes an earlier commit's columns, their names, or the
+  value that an added column gave the rows that were already there. None brings back a dropped
+  column, and an added one never takes over another's cells. The order of the columns, that a
+  renaming or a drop takes effect, and which are refused, are only tested.
+- **Dropped columns.** A merge's list of dropped fields has just those that today's table lacks.
+  `compare` leaves out just the dropped columns, and a drop stops it exactly when the filter uses
+  that column. Its notices are only tested.
 
 ### Checked on every run
 Each block that's read has to match its CRC. `rerun` and `compare` succeed only if the citation
