@@ -80,3 +80,77 @@ Each was tried. Most are named in README.md or NOTES.md.
   as typed and 151 KB as printed, which is more than Linux allows in one argument.
 - **README.md's two seconds for a merge depend on what's cited.** With 20 citations that each have
   nearly all of a million rows and ten columns, `merge` took 11 to 17 s, and `withdraw` 37 s.
+
+## 2027-01-08, at 791e66d
+Three more bugs: a long wait, far too much memory, and a path that's refused. No wrong answer or
+lost data was found. The program hasn't changed since the review above, so its bugs still stand.
+
+### What was tried
+- 800 comparisons over 20,000 odd numbers, against Python's decimals. 300 tables with odd characters
+  in their cells, keys and column names, read back by another CSV parser and committed again.
+- 240 random studies that were begun by an earlier version (55708da, 51fa0c9 or 50821ad) and finished
+  by this one. Each gave the same answers as when this version ran all of it.
+- Malformed CSV, named pipes, closed standard streams, arguments that look like options, odd paths to
+  the store, copies made of links, a limit on file size, and four `init` commands racing a `commit`.
+- A citation of 4.4 GB, a cell of 2.2 GB, the peak memory of commits and scans, and withdrawals
+  among a stream of readers.
+
+### Bugs, worst first
+**1. A withdrawal waits for minutes behind queries that started after it.** Here a script exports
+each participant's rows, three at a time. No query takes more than about 0.2 s.
+```sh
+extracts lab init --key p --fields v
+{ echo p,v; seq -f 'P%.0f,412' 1000000; } | extracts lab commit -
+export_each() { for p in $(seq $1 $2); do extracts lab query --where p=P$p > /dev/null; done; }
+export_each 1 600 & export_each 601 1200 & export_each 1201 1800 &
+sleep 1; time extracts lab withdraw P5
+```
+- Right: about a second. It takes 0.5 s alone, and only has to wait for the queries under way.
+- Seen: 112, 105 and 105 s, which each time was until the export ended. Meanwhile, new queries keep
+  starting on a store that still has P5's rows. With two loops of 1,000, it took 4, 63 and 182 s.
+- After 10 s it prints advice that doesn't fit, about WASI and removing a `.saving~` file.
+
+**2. Correcting one column of a wide table takes 2,000 times the CSV's size in memory.**
+```sh
+fields=$(seq -s, -f q%g 300); row=$(yes 3 | head -n 300 | paste -sd,)
+extracts lab init --key p --fields "$fields"
+for batch in $(seq 20); do
+  { echo "p,$fields"; seq -f "P$batch-%.0f,$row" 20000; } | extracts lab commit -
+done
+extracts lab query --columns p > keys.csv
+sed '1s/$/,q1/; 2,$s/$/,4/' keys.csv > fix.csv
+extracts lab commit fix.csv
+extracts lab delete keys.csv
+```
+- Right: about 110 MB for the 4.4 MB of fix.csv. README.md says that scans stream, and that a
+  commit's input takes "about 25 times the size of its CSV".
+- Seen: a peak of 9.4 GB, on a store of 240 MB that was built with 0.5 GB. So a laptop could load
+  this table, and then be unable to recompute a score in it. Half the rows take half as much.
+- The `delete` takes 4.7 GB, for a 3.6 MB file that has nothing but keys.
+- With a million rows and ten columns, a whole commit takes 39 times its CSV's size, and a correction
+  of one column takes 100 times.
+
+**3. A sound store can't be opened as `lab/.`.** Run `extracts lab/. verify`.
+- Right: the same answer as for `lab`, `lab/./`, `.` or `..`, which all work.
+- Seen: exit 3, as for a damaged store, with "the path or the operation is invalid". `init` fails
+  that way too. No data is lost.
+
+### Gaps for the owner to decide
+Each was tried, and none is in the list above.
+- **Damage to history that nobody needs blocks a withdrawal.** With one bad byte in a segment that
+  has only an old, uncited version, `query`, `rerun`, `merge` and `withdraw` all exit with 3, and
+  only a backup helps. Yet `status` and `commit` still succeed, so new rows go into a store that
+  can't be read. Should there be a way to salvage one?
+- **A CSV that's cut short in its last cell is committed.** `P2,480` cut to `P2,4` counts as a
+  correction, and the later rows are missed. Should a file with no final line break get a warning?
+- **An earlier commit doesn't say that it has lost rows.** After `withdraw P2`, `query --at 1` leaves
+  out P2 with no notice, and a new citation of commit 1 is "exactly as published". So a paper that's
+  analyzed before a withdrawal, and cited after it, has other rows than its citation.
+- **A store whose files are links to another folder can't be read.** Every command exits with 3, and
+  tells the user to edit package.stet. NOTES.md's "only the link goes" holds for a link within the
+  store's folder. There, `withdraw` succeeds, and the rows stay in the link's target.
+- **An id with a NUL byte inside it can be committed, but never withdrawn,** since no argument can
+  hold one. Should `commit` refuse it?
+- **A scan's memory grows with the commits since the last merge.** After 2,000 commits of 2,000 rows
+  (179 MB), a query of one row takes 1.4 GB, and so does the merge that brings it down to 13 MB.
+  README.md only says that scans stream from the disk.
